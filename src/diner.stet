@@ -1,0 +1,77 @@
+// One diner, and all that they can do without looking at anyone else.
+import ./utensil { Utensil }
+
+// Dinner's time passes in ticks.
+pub type Ticks = Int where it >= 1
+
+pub table Appetite | thinks_for: Ticks | eats_for: Ticks {
+  light            | 12                | 3
+  normal           | 6                 | 5
+  greedy           | 1                 | 9
+}
+
+// A count is the number of ticks that are left.
+pub type Activity = thinking(Ticks) | reaching | eating(Ticks)
+
+pub data Diner {
+  name: Text,
+  appetite: Appetite = :normal,
+  // Everything that a meal requires, from left to right.
+  needs: List<Utensil>,
+  held: List<Utensil> = [],
+  activity: Activity = :thinking(3),
+  meals: Int = 0,
+  // How many ticks they've been hungry for. It's 0 while they think or eat.
+  wait: Int = 0,
+  longest_wait: Int = 0,
+}
+
+pub spec fn holds_everything(diner: Diner) -> Bool {
+  every utensil in diner.needs { diner.held.has(utensil) }
+}
+
+pub fn Diner.is_eating(self) -> Bool { @activity is :eating(_) }
+
+pub fn Diner.is_on_last_bite(self) -> Bool { @activity is :eating(1) }
+
+pub fn Diner.is_hungry(self) -> Bool { @activity is not (:thinking(_) | :eating(_)) }
+
+// Returns what they'd pick up next.
+pub fn Diner.next_utensil(self) -> Utensil? {
+  claim (result is none) == holds_everything(self)
+  claim if result is some(utensil) { @needs.has(utensil) and not @held.has(utensil) }
+
+  @needs.first_where(utensil => not @held.has(utensil))
+}
+
+// Lets one tick go by. If that ends a meal, they go on to think for `thinking_time`.
+pub fn Diner.pass_time(edit self, thinking_time: Ticks) {
+  if @is_hungry() {
+    @wait += 1
+    @longest_wait = max(@longest_wait, @wait)
+  }
+
+  match @activity {
+    :thinking(left) => @activity = if left > 1 { :thinking(left - 1) } else { :reaching }
+    :reaching => {}
+    :eating(left) if left > 1 => @activity = :eating(left - 1)
+    :eating(_) => {
+      @meals += 1
+      @held.clear()
+      @activity = :thinking(thinking_time)
+    }
+  }
+}
+
+// Starts a meal if they have all that it requires.
+pub fn Diner.eat_if_ready(edit self, eating_time: Ticks) {
+  if @next_utensil() is none {
+    @activity = :eating(eating_time)
+    @wait = 0
+  }
+}
+
+// Returns the seat of whoever holds the utensil.
+pub fn holder(diners: [Diner], utensil: Utensil) -> Size? {
+  diners.find_where(diner => diner.held.has(utensil))
+}
