@@ -1,4 +1,6 @@
 // One diner, and all that they can do without looking at anyone else.
+import ./manners { Manners }
+import ./timing { Timing }
 import ./utensil { Utensil }
 
 // Dinner's time passes in ticks.
@@ -11,10 +13,17 @@ pub table Appetite | thinks_for: Ticks | eats_for: Ticks {
 }
 
 // A count is the number of ticks that are left.
-pub type Activity = thinking(Ticks) | reaching | eating(Ticks)
+pub type Activity =
+  | thinking(Ticks)
+  | reaching
+  // Saying "after you". They still hold their utensils, and put them down in the next tick.
+  | yielding
+  | pausing(Ticks)
+  | eating(Ticks)
 
 pub data Diner {
   name: Text,
+  manners: Manners = :wait,
   appetite: Appetite = :normal,
   // Everything that a meal requires, from left to right.
   needs: List<Utensil>,
@@ -41,11 +50,20 @@ pub fn Diner.next_utensil(self) -> Utensil? {
   claim (result is none) == holds_everything(self)
   claim if result is some(utensil) { @needs.has(utensil) and not @held.has(utensil) }
 
-  @needs.first_where(utensil => not @held.has(utensil))
+  missing = @needs.filter(utensil => not @held.has(utensil))
+  match @manners {
+    :reversed => missing.last()
+    :ordered => missing.min_by(utensil => utensil.number)
+    :wait | :back_off | :random_back_off | :all_or_none | :waiter => missing.first()
+  }
 }
 
-// Lets one tick go by. If that ends a meal, they go on to think for `thinking_time`.
-pub fn Diner.pass_time(edit self, thinking_time: Ticks) {
+pub fn Diner.shares_with(self, other: Diner) -> Bool {
+  @needs.any(utensil => other.needs.has(utensil))
+}
+
+// Lets one tick go by.
+pub fn Diner.pass_time(edit self, edit timing: Timing) {
   if @is_hungry() {
     @wait += 1
     @longest_wait = max(@longest_wait, @wait)
@@ -54,19 +72,24 @@ pub fn Diner.pass_time(edit self, thinking_time: Ticks) {
   match @activity {
     :thinking(left) => @activity = if left > 1 { :thinking(left - 1) } else { :reaching }
     :reaching => {}
+    :yielding => {
+      @held.clear()
+      @activity = :pausing(timing.pause(self))
+    }
+    :pausing(left) => @activity = if left > 1 { :pausing(left - 1) } else { :reaching }
     :eating(left) if left > 1 => @activity = :eating(left - 1)
     :eating(_) => {
       @meals += 1
       @held.clear()
-      @activity = :thinking(thinking_time)
+      @activity = :thinking(timing.thinking_time(self))
     }
   }
 }
 
 // Starts a meal if they have all that it requires.
-pub fn Diner.eat_if_ready(edit self, eating_time: Ticks) {
+pub fn Diner.eat_if_ready(edit self, edit timing: Timing) {
   if @next_utensil() is none {
-    @activity = :eating(eating_time)
+    @activity = :eating(timing.eating_time(self))
     @wait = 0
   }
 }
@@ -74,4 +97,16 @@ pub fn Diner.eat_if_ready(edit self, eating_time: Ticks) {
 // Returns the seat of whoever holds the utensil.
 pub fn holder(diners: [Diner], utensil: Utensil) -> Size? {
   diners.find_where(diner => diner.held.has(utensil))
+}
+
+// The waiter serves those who ask in the order that they got hungry, and by seat in a tie. Someone
+// may go out of turn only if they need nothing that an earlier customer does.
+pub fn is_served_before(diners: [Diner], first: Size, second: Size) -> Bool {
+  a = diners[first]
+  b = diners[second]
+  a.manners is :waiter
+    and b.manners is :waiter
+    and a.is_hungry()
+    and (a.wait > b.wait or (a.wait == b.wait and first < second))
+    and a.shares_with(b)
 }

@@ -1,8 +1,13 @@
 // A dinner in progress. Only this module can change who holds what, or count a meal.
-import ./diner { Diner, holder, holds_everything }
+import ./diner { Diner, holder, holds_everything, is_served_before }
+import ./timing { Timing }
 import ./utensil { Utensil }
 
-pub type Dinner { pub readonly diners: List<Diner>, pub readonly ticks: Int = 0 }
+pub type Dinner {
+  pub readonly diners: List<Diner>,
+  pub readonly ticks: Int = 0,
+  pub timing: Timing,
+}
   // **One holder.** A utensil has at most one holder.
   claim has_single_holders(@diners)
   // **Honest meals.** Whoever is eating holds everything that they need.
@@ -33,12 +38,14 @@ pub proof fn rivals_never_eat_together(dinner: Dinner, a: Size, b: Size, utensil
 }
 
 // Everyone sits down with empty hands and nothing on their record.
-pub fn Dinner.new(guests: [Diner]) -> Dinner {
+pub fn Dinner.new(guests: [Diner], take timing: Timing) -> Dinner {
   claim every diner in result.diners { diner.meals == 0 }
 
   Dinner {
+    timing,
     diners: guests.map(guest => Diner {
       name: guest.name,
+      manners: guest.manners,
       appetite: guest.appetite,
       needs: guest.needs,
     }),
@@ -59,18 +66,41 @@ pub fn Dinner.tick(edit self) {
   }
 
   @ticks += 1
-  for edit diner in @diners { diner.pass_time(diner.appetite.thinks_for) }
-  for seat in 0..@diners.size { @reach(seat) }
+  for edit diner in @diners { diner.pass_time(edit @timing) }
+  for seat in @timing.turn_order(@diners.size) {
+    if @diners[seat].activity is :reaching { @reach(seat) }
+  }
 }
 
 fn Dinner.reach(edit self, seat: Size) {
-  require seat < @diners.size
-
-  if @diners[seat].activity is not :reaching { return }
-  if @diners[seat].next_utensil() is some(utensil) and holder(@diners, utensil) is none {
-    @diners[seat].held.push(utensil)
+  match @diners[seat].manners {
+    :wait | :reversed | :ordered | :back_off | :random_back_off => @reach_for_next(seat)
+    :all_or_none => @reach_for_all(seat)
+    :waiter => if not @is_kept_in_line(seat) { @reach_for_all(seat) }
   }
 
-  edit diner = @diners[seat]
-  diner.eat_if_ready(diner.appetite.eats_for)
+  @diners[seat].eat_if_ready(edit @timing)
+}
+
+fn Dinner.reach_for_next(edit self, seat: Size) {
+  utensil = @diners[seat].next_utensil() else return
+  if holder(@diners, utensil) is none {
+    @diners[seat].held.push(utensil)
+  } else if not @diners[seat].manners.is_stubborn {
+    @diners[seat].activity = :yielding
+  }
+}
+
+fn Dinner.reach_for_all(edit self, seat: Size) {
+  if @diners[seat].needs.all(utensil => holder(@diners, utensil) is none) {
+    @diners[seat].held = @diners[seat].needs
+  }
+}
+
+fn Dinner.is_kept_in_line(self, seat: Size) -> Bool {
+  for other in 0..@diners.size {
+    if is_served_before(@diners, other, seat) { return true }
+  }
+
+  false
 }

@@ -1,15 +1,18 @@
+import ./manners { Manners }
 import ./utensil { fork }
 
-fn guest(forks: [Int]) -> Diner {
-  Diner { name: "Guest", needs: forks.map(number => fork(number)) }
+fn guest(forks: [Int], manners: Manners = :wait) -> Diner {
+  Diner { name: "Guest", manners, needs: forks.map(number => fork(number)) }
 }
+
+fn in_lockstep(guests: [Diner]) -> Dinner { Dinner.new(guests, Timing(:lockstep)) }
 
 fn Dinner.run(edit self, ticks: Size) {
   for _ in 0..ticks { @tick() }
 }
 
 test "a diner picks up one fork in each tick, and the meal counts once it's over" {
-  var dinner = Dinner([guest([1, 2])])
+  var dinner = in_lockstep([guest([1, 2])])
   dinner.run(3)
   expect dinner.diners[0].held == [fork(1)] and dinner.diners[0].is_hungry()
   dinner.run(1)
@@ -21,7 +24,7 @@ test "a diner picks up one fork in each tick, and the meal counts once it's over
 }
 
 test "the earlier seat wins a tie, and the other waits for the whole meal" {
-  var dinner = Dinner([guest([1]), guest([1])])
+  var dinner = in_lockstep([guest([1]), guest([1])])
   dinner.run(6)
   expect dinner.diners[0].is_eating() and dinner.diners[1].longest_wait == 3
   dinner.run(2)
@@ -30,7 +33,49 @@ test "the earlier seat wins a tie, and the other waits for the whole meal" {
 }
 
 test "someone who needs nothing eats with their fingers" {
-  var dinner = Dinner([guest([])])
+  var dinner = in_lockstep([guest([])])
   dinner.run(8)
   expect dinner.diners[0].meals == 1
+}
+
+test "manners decide what's picked up first" {
+  (manners, first) =
+    each((Manners.wait, 2), (Manners.reversed, 3), (Manners.ordered, 1), (Manners.back_off, 2))
+  var dinner = in_lockstep([guest([2, 1, 3], manners)])
+  dinner.run(3)
+  expect dinner.diners[0].held == [fork(first)]
+}
+
+test "a polite diner says after you, puts everything down, pauses and tries again" {
+  var dinner = in_lockstep([guest([2]), guest([1, 2], :back_off)])
+  dinner.run(4)
+  expect dinner.diners[1].activity is :yielding and dinner.diners[1].held == [fork(1)]
+  dinner.run(1)
+  expect dinner.diners[1].activity is :pausing(2) and dinner.diners[1].held.is_empty()
+  dinner.run(2)
+  expect dinner.diners[1].held == [fork(1)] and dinner.diners[1].wait == 4
+}
+
+test "all or none lets a later diner jump the line, and the waiter doesn't" {
+  (manners, jumps) = each((Manners.all_or_none, true), (Manners.waiter, false))
+  var dinner = in_lockstep([
+    guest([1], manners),
+    guest([2, 1], manners),
+    guest([2], manners),
+    guest([3], manners),
+  ])
+  dinner.run(3)
+  expect dinner.diners.map(diner => diner.is_eating()) == [true, false, jumps, true]
+  expect dinner.diners[1].held.is_empty()
+}
+
+test "at a natural pace, either diner may win a tie" {
+  var winners = Set<Size?>()
+  for seed in 0..20 {
+    var dinner = Dinner([guest([1]), guest([1])], Timing(:natural, u64(seed)))
+    dinner.run(3)
+    winners.add(holder(dinner.diners, fork(1)))
+  }
+
+  expect winners.size == 2 and winners.has(0) and winners.has(1)
 }
