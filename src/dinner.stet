@@ -2,6 +2,7 @@
 import ./diner { Diner, holder, holds_everything, is_served_before }
 import ./timing { Timing }
 import ./utensil { Utensil }
+import ./waiting { is_deadlock, is_stuck_on }
 
 pub type Dinner {
   pub readonly diners: List<Diner>,
@@ -65,14 +66,30 @@ pub fn Dinner.tick(edit self) {
     }
   }
 
+  // **A deadlock is for ever.** The circle is still there afterward, so nobody in it is eating.
+  claim every circle: List<Size> {
+    if is_deadlock(old @diners, circle) { is_deadlock(@diners, circle) }
+  }
+
   @ticks += 1
   for edit diner in @diners { diner.pass_time(edit @timing) }
   for seat in @timing.turn_order(@diners.size) {
+    invariant every circle: List<Size> {
+      if is_deadlock(old @diners, circle) { is_deadlock(@diners, circle) }
+    }
+
     if @diners[seat].activity is :reaching { @reach(seat) }
   }
 }
 
 fn Dinner.reach(edit self, seat: Size) {
+  claim @diners.size == old @diners.size
+  claim @diners[seat].meals == old @diners[seat].meals
+  claim every other in 0..@diners.size { other == seat or @diners[other] == (old @diners)[other] }
+  claim every other in old @diners {
+    if is_stuck_on(old @diners[seat], other) { @diners[seat] == old @diners[seat] }
+  }
+
   match @diners[seat].manners {
     :wait | :reversed | :ordered | :back_off | :random_back_off => @reach_for_next(seat)
     :all_or_none => @reach_for_all(seat)

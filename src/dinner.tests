@@ -1,40 +1,31 @@
+import ./helpers { guest, in_lockstep, run }
 import ./manners { Manners }
 import ./utensil { fork }
 
-fn guest(forks: [Int], manners: Manners = :wait) -> Diner {
-  Diner { name: "Guest", manners, needs: forks.map(number => fork(number)) }
-}
-
-fn in_lockstep(guests: [Diner]) -> Dinner { Dinner.new(guests, Timing(:lockstep)) }
-
-fn Dinner.run(edit self, ticks: Size) {
-  for _ in 0..ticks { @tick() }
-}
-
 test "a diner picks up one fork in each tick, and the meal counts once it's over" {
   var dinner = in_lockstep([guest([1, 2])])
-  dinner.run(3)
+  run(edit dinner, 3)
   expect dinner.diners[0].held == [fork(1)] and dinner.diners[0].is_hungry()
-  dinner.run(1)
+  run(edit dinner, 1)
   expect dinner.diners[0].held == [fork(1), fork(2)] and dinner.diners[0].is_eating()
-  dinner.run(4)
+  run(edit dinner, 4)
   expect dinner.diners[0].meals == 0
-  dinner.run(1)
+  run(edit dinner, 1)
   expect dinner.diners[0].meals == 1 and dinner.diners[0].held.is_empty()
 }
 
 test "the earlier seat wins a tie, and the other waits for the whole meal" {
   var dinner = in_lockstep([guest([1]), guest([1])])
-  dinner.run(6)
+  run(edit dinner, 6)
   expect dinner.diners[0].is_eating() and dinner.diners[1].longest_wait == 3
-  dinner.run(2)
+  run(edit dinner, 2)
   expect dinner.diners[1].is_eating()
   expect dinner.diners.map(diner => (diner.wait, diner.longest_wait)) == [(0, 0), (0, 5)]
 }
 
 test "someone who needs nothing eats with their fingers" {
   var dinner = in_lockstep([guest([])])
-  dinner.run(8)
+  run(edit dinner, 8)
   expect dinner.diners[0].meals == 1
 }
 
@@ -42,17 +33,17 @@ test "manners decide what's picked up first" {
   (manners, first) =
     each((Manners.wait, 2), (Manners.reversed, 3), (Manners.ordered, 1), (Manners.back_off, 2))
   var dinner = in_lockstep([guest([2, 1, 3], manners)])
-  dinner.run(3)
+  run(edit dinner, 3)
   expect dinner.diners[0].held == [fork(first)]
 }
 
 test "a polite diner says after you, puts everything down, pauses and tries again" {
   var dinner = in_lockstep([guest([2]), guest([1, 2], :back_off)])
-  dinner.run(4)
+  run(edit dinner, 4)
   expect dinner.diners[1].activity is :yielding and dinner.diners[1].held == [fork(1)]
-  dinner.run(1)
+  run(edit dinner, 1)
   expect dinner.diners[1].activity is :pausing(2) and dinner.diners[1].held.is_empty()
-  dinner.run(2)
+  run(edit dinner, 2)
   expect dinner.diners[1].held == [fork(1)] and dinner.diners[1].wait == 4
 }
 
@@ -64,7 +55,7 @@ test "all or none lets a later diner jump the line, and the waiter doesn't" {
     guest([2], manners),
     guest([3], manners),
   ])
-  dinner.run(3)
+  run(edit dinner, 3)
   expect dinner.diners.map(diner => diner.is_eating()) == [true, false, jumps, true]
   expect dinner.diners[1].held.is_empty()
 }
@@ -73,7 +64,7 @@ test "at a natural pace, either diner may win a tie" {
   var winners = Set<Size?>()
   for seed in 0..20 {
     var dinner = Dinner([guest([1]), guest([1])], Timing(:natural, u64(seed)))
-    dinner.run(3)
+    run(edit dinner, 3)
     winners.add(holder(dinner.diners, fork(1)))
   }
 

@@ -1,0 +1,41 @@
+// Tables for tests to dine at.
+import ./diner { Appetite, Diner }
+import ./dinner { Dinner }
+import ./manners { Manners }
+import ./timing { Pace, Timing }
+import ./utensil { fork }
+
+pub fn guest(forks: [Int], manners: Manners = :wait, appetite: Appetite = :normal) -> Diner {
+  Diner { name: "Guest", manners, appetite, needs: forks.map(number => fork(number)) }
+}
+
+// A round table, with one fork between each two neighbours.
+pub fn ring(size: Size, manners: Manners) -> List<Diner> {
+  List.filled_by(size, seat => guest([seat + 1, (seat + 1) % size + 1], manners))
+}
+
+pub fn in_lockstep(guests: [Diner]) -> Dinner { Dinner(guests, Timing(:lockstep)) }
+
+pub fn run(edit dinner: Dinner, ticks: Size) {
+  for _ in 0..ticks { dinner.tick() }
+}
+
+// There are few forks, so that the diners compete for them.
+pub type ForkNumber = Int where 1 <= it <= 6
+
+pub data AnyGuest { manners: Manners, appetite: Appetite, forks: [ForkNumber; 3] }
+
+pub type AnyGuests = List<AnyGuest> where it.size <= 8
+
+pub data AnyTable { guests: AnyGuests, pace: Pace, seed: u64 }
+
+// If `everyone` is given, they all have those manners.
+pub fn AnyTable.dinner(self, everyone: Manners? = none) -> Dinner {
+  guests = @guests.map(drawn => {
+    var forks = List<Int>()
+    for number in drawn.forks { forks.push_unique(number) }
+    guest(forks, everyone else drawn.manners, drawn.appetite)
+  })
+
+  Dinner(guests, Timing(@pace, @seed))
+}

@@ -1,0 +1,71 @@
+// Who waits for whom, and when that's a deadlock.
+import ./circles
+import ./diner { Diner, holder, is_served_before }
+
+// Returns the seats of those who are in this diner's way, which is where their arrows point.
+// Someone who's pausing isn't trying to get anything, so they wait for nobody.
+pub fn blockers(diners: [Diner], seat: Size) -> List<Size> {
+  claim every other in result { is_in_the_way(diners, other, seat) }
+
+  var found = List<Size>()
+  if diners[seat].activity is not (:reaching | :yielding) { return found }
+  for other in 0..diners.size {
+    if other != seat
+        and (holds_up(diners[other], diners[seat]) or is_served_before(diners, other, seat)) {
+      found.push(other)
+    }
+  }
+
+  found
+}
+
+fn holds_up(other: Diner, diner: Diner) -> Bool {
+  match diner.manners {
+    :wait | :reversed | :ordered | :back_off | :random_back_off =>
+      diner.next_utensil() is some(utensil) and other.held.has(utensil)
+    :all_or_none | :waiter => diner.needs.any(utensil => other.held.has(utensil))
+  }
+}
+
+// They hold something that the diner needs, or have asked the waiter for it at least as long ago.
+spec fn is_in_the_way(diners: [Diner], other: Size, seat: Size) -> Bool {
+  blocker = diners.get(other) else return false
+  diner = diners.get(seat) else return false
+  asked_first = blocker.manners is :waiter
+    and diner.manners is :waiter
+    and blocker.is_hungry()
+    and blocker.wait >= diner.wait
+  other != seat and diner.is_hungry() and any utensil in diner.needs {
+    blocker.held.has(utensil) or (asked_first and blocker.needs.has(utensil))
+  }
+}
+
+// The diner is waiting for something that the other holds, and is unwilling to let go.
+pub spec fn is_stuck_on(diner: Diner, other: Diner) -> Bool {
+  diner.activity is :reaching
+    and diner.manners is (:wait | :reversed | :ordered)
+    and diner.next_utensil() is some(utensil)
+    and other.held.has(utensil)
+}
+
+pub spec fn is_deadlock(diners: [Diner], circle: [Size]) -> Bool {
+  circle.size >= 2
+    and (every seat in circle { seat < diners.size })
+    and (every i in 1..circle.size { is_stuck_on(diners[circle[i - 1]], diners[circle[i]]) })
+    and is_stuck_on(diners[circle[circle.size - 1]], diners[circle[0]])
+}
+
+// Returns the seats of each frozen circle, in the order that they wait for each other.
+pub fn deadlocks(diners: [Diner]) -> List<List<Size>> {
+  // **Real deadlock.**
+  claim every circle in result { is_deadlock(diners, circle) }
+
+  circles.find(diners.map(diner => stuck_on(diners, diner)))
+}
+
+fn stuck_on(diners: [Diner], diner: Diner) -> Size? {
+  claim if result is some(seat) { seat < diners.size and is_stuck_on(diner, diners[seat]) }
+
+  if diner.activity is not :reaching or not diner.manners.is_stubborn { return none }
+  holder(diners, try diner.next_utensil())
+}

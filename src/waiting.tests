@@ -1,0 +1,93 @@
+import ./helpers { AnyTable, guest, in_lockstep, ring, run }
+import ./manners { Manners }
+
+test "five diners who each keep their left fork form one circle" {
+  var dinner = in_lockstep(ring(5, :wait))
+  run(edit dinner, 2)
+  expect deadlocks(dinner.diners).is_empty()
+  run(edit dinner, 1)
+  expect deadlocks(dinner.diners) == [[0, 1, 2, 3, 4]]
+  expect blockers(dinner.diners, 4) == [0]
+}
+
+test "two circles are both found, and someone who's stuck behind one isn't in it" {
+  var dinner =
+    in_lockstep([guest([1, 2]), guest([3, 4]), guest([2, 1]), guest([4, 3]), guest([5, 1])])
+  run(edit dinner, 5)
+  expect deadlocks(dinner.diners) == [[0, 2], [1, 3]]
+  expect blockers(dinner.diners, 4) == [0]
+}
+
+test "a circle of arrows isn't a deadlock if one diner is willing to let go" {
+  var guests = ring(5, :wait)
+  guests[2].manners = each(Manners.back_off, Manners.random_back_off)
+  var dinner = in_lockstep(guests)
+  run(edit dinner, 3)
+  for seat in 0..5 { expect blockers(dinner.diners, seat) == [(seat + 1) % 5] }
+  expect deadlocks(dinner.diners).is_empty()
+}
+
+test "someone who takes all or none waits for every holder, and a customer for the line too" {
+  var dinner = in_lockstep([guest([1]), guest([2]), guest([1, 2, 3], :waiter), guest([3], :waiter)])
+  run(edit dinner, 3)
+  expect blockers(dinner.diners, 2) == [0, 1] and blockers(dinner.diners, 3) == [2]
+}
+
+test "taking utensils in numbered order never deadlocks" (drawn: AnyTable) {
+  var dinner = drawn.dinner(everyone: :ordered)
+  for _ in 0..40 {
+    dinner.tick()
+    expect deadlocks(dinner.diners).is_empty()
+  }
+}
+
+// The model's idea of "waiting for the next and unwilling to let go".
+fn will_wait_for(diner: Diner, other: Diner) -> Bool {
+  in_order = match diner.manners {
+    :wait => diner.needs
+    :reversed => diner.needs.reversed()
+    :ordered => diner.needs.sorted_by(utensil => utensil.number)
+    else => return false
+  }
+
+  diner.activity is :reaching
+    and in_order.get(diner.held.size) is some(wanted)
+    and other.held.has(wanted)
+}
+
+// A diner is in a circle if a chain of waits leads back to them.
+fn seats_in_circles(diners: [Diner]) -> List<Size> {
+  var leads_to = diners.map(diner => diners.map(other => will_wait_for(diner, other)))
+  for through in 0..diners.size {
+    for from in 0..diners.size {
+      for to in 0..diners.size {
+        if leads_to[from][through] and leads_to[through][to] { leads_to[from][to] = true }
+      }
+    }
+  }
+
+  seats: List<Size> = List.filled_by(diners.size, seat => seat)
+  seats.filter(seat => leads_to[seat][seat])
+}
+
+test "every circle is announced, and just once" (drawn: AnyTable, everyone: Manners?) {
+  var dinner = drawn.dinner(everyone)
+  for _ in 0..30 {
+    dinner.tick()
+    announced = deadlocks(dinner.diners).flat_map(circle => circle)
+    expect announced.sorted() == seats_in_circles(dinner.diners)
+  }
+}
+
+test "whoever spends a whole tick reaching in vain has an arrow" (drawn: AnyTable) {
+  var dinner = drawn.dinner()
+  for _ in 0..30 {
+    before = copy dinner.diners
+    dinner.tick()
+    for seat, diner in dinner.diners {
+      if diner.activity is :reaching and diner.held == before[seat].held {
+        expect not blockers(dinner.diners, seat).is_empty()
+      }
+    }
+  }
+}
