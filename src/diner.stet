@@ -2,6 +2,7 @@
 import ./manners { Manners }
 import ./timing { Timing }
 import ./utensil { Utensil }
+import ./verdict { Sightings }
 
 // Dinner's time passes in ticks.
 pub type Ticks = Int where it >= 1
@@ -33,6 +34,7 @@ pub data Diner {
   // How many ticks they've been hungry for. It's 0 while they think or eat.
   wait: Int = 0,
   longest_wait: Int = 0,
+  seen: Sightings = Sightings {},
 }
 
 pub spec fn holds_everything(diner: Diner) -> Bool {

@@ -2,6 +2,7 @@
 import ./diner { Diner, holder, holds_everything, is_served_before }
 import ./timing { Timing }
 import ./utensil { Utensil }
+import ./verdict
 import ./waiting { is_deadlock, is_stuck_on }
 
 pub type Dinner {
@@ -79,6 +80,14 @@ pub fn Dinner.tick(edit self) {
     }
 
     if @diners[seat].activity is :reaching { @reach(seat) }
+  }
+
+  for seat in 0..@diners.size {
+    invariant every circle: List<Size> {
+      if is_deadlock(old @diners, circle) { is_deadlock(@diners, circle) }
+    }
+
+    @diners[seat].seen = verdict.watch(@diners, seat)
   }
 }
 

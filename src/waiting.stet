@@ -63,7 +63,8 @@ pub fn deadlocks(diners: [Diner]) -> List<List<Size>> {
   circles.find(diners.map(diner => stuck_on(diners, diner)))
 }
 
-fn stuck_on(diners: [Diner], diner: Diner) -> Size? {
+// Returns the seat of whoever a stubborn diner is waiting for.
+pub fn stuck_on(diners: [Diner], diner: Diner) -> Size? {
   claim if result is some(seat) { seat < diners.size and is_stuck_on(diner, diners[seat]) }
 
   if diner.activity is not :reaching or not diner.manners.is_stubborn { return none }

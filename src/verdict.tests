@@ -1,0 +1,94 @@
+import ./helpers { AnyTable, guest, in_lockstep, ring, run }
+import ./manners { Manners }
+
+const all_is_well = Verdict { deadlocks: [], livelocks: [], starving: [] }
+
+test "a frozen circle is a deadlock and nothing else" {
+  var dinner = in_lockstep(ring(5, :wait))
+  run(edit dinner, 100)
+  expect Verdict(dinner.diners) == Verdict { ..all_is_well, deadlocks: [[0, 1, 2, 3, 4]] }
+}
+
+test "polite diners in lockstep are in a livelock from their third retreat on" {
+  var dinner = in_lockstep(ring(5, :back_off))
+  run(edit dinner, 11)
+  expect Verdict(dinner.diners) == all_is_well
+  for _ in 0..100 {
+    dinner.tick()
+    expect Verdict(dinner.diners) == Verdict { ..all_is_well, livelocks: [[0, 1, 2, 3, 4]] }
+  }
+}
+
+test "a stubborn diner is in a livelock if two polite ones keep snatching their fork" {
+  var dinner = in_lockstep([
+    guest([2, 1, 3], :back_off),
+    guest([1, 4, 3], :back_off, :greedy),
+    guest([3, 1], :wait, :light),
+    guest([2, 3], :back_off),
+  ])
+
+  run(edit dinner, 150)
+  expect Verdict(dinner.diners) == Verdict { ..all_is_well, livelocks: [[1, 2]] }
+}
+
+test "backing off for a random time ends the dance" {
+  var dinner = in_lockstep(ring(5, :random_back_off))
+  for _ in 0..500 {
+    dinner.tick()
+    expect Verdict(dinner.diners).livelocks.is_empty()
+  }
+
+  expect dinner.diners.all(diner => diner.meals > 0)
+}
+
+test "backing off from a frozen circle isn't a livelock" {
+  var dinner = in_lockstep([guest([1, 2]), guest([2, 1]), guest([3, 1], :back_off)])
+  run(edit dinner, 100)
+  expect Verdict(dinner.diners) == Verdict { ..all_is_well, deadlocks: [[0, 1]] }
+}
+
+test "a diner starves once their two rivals have finished six meals" {
+  var dinner = in_lockstep([
+    guest([1], :wait, :greedy),
+    guest([2, 3], :wait, :greedy),
+    guest([1, 2], :all_or_none),
+  ])
+
+  for _ in 0..100 {
+    dinner.tick()
+
+    // A meal is seen to finish on its last bite, a tick before it's counted.
+    finished = dinner.diners.sum(diner => diner.meals)
+      + dinner.diners.count(diner => diner.activity is :eating(1))
+    expected: List<Size> = if finished >= 6 { [2] } else { [] }
+    expect Verdict(dinner.diners) == Verdict { ..all_is_well, starving: expected }
+  }
+
+  expect dinner.diners.map(diner => diner.meals) == [9, 8, 0]
+}
+
+test "nothing goes wrong if everyone asks the waiter" (drawn: AnyTable) {
+  var dinner = drawn.dinner(everyone: :waiter)
+  for _ in 0..150 {
+    dinner.tick()
+    expect Verdict(dinner.diners) == all_is_well
+  }
+
+  expect dinner.diners.all(diner => diner.meals > 0)
+}
+
+test "a long famine always has a name, and only the hungry are named" (
+  drawn: AnyTable,
+  everyone: Manners?,
+) {
+  var dinner = drawn.dinner(everyone)
+  for _ in 0..120 {
+    dinner.tick()
+    verdict = Verdict(dinner.diners)
+    in_circles = (verdict.deadlocks + verdict.livelocks).flat_map(circle => circle)
+    expect (in_circles + verdict.starving).all(seat => dinner.diners[seat].is_hungry())
+    if dinner.diners.map(diner => diner.wait).min() is some(shortest) and shortest >= 50 {
+      expect not in_circles.is_empty()
+    }
+  }
+}
