@@ -50,6 +50,7 @@ pub fn Dinner.new(guests: [Diner], take timing: Timing) -> Dinner {
       manners: guest.manners,
       appetite: guest.appetite,
       needs: guest.needs,
+      activity: :thinking(timing.settling_time(guest)),
     }),
   }
 }

@@ -63,7 +63,9 @@ test "all or none lets a later diner jump the line, and the waiter doesn't" {
 test "at a natural pace, either diner may win a tie" {
   var winners = Set<Size?>()
   for seed in 0..20 {
-    var dinner = Dinner([guest([1]), guest([1])], Timing(:natural, u64(seed)))
+    // They sit down in lockstep, so that they get hungry together.
+    var dinner = Dinner([guest([1]), guest([1])], Timing(:lockstep, u64(seed)))
+    dinner.timing.pace = :natural
     run(edit dinner, 3)
     winners.add(holder(dinner.diners, fork(1)))
   }

@@ -4,6 +4,9 @@ import ./dinner { Dinner }
 import ./manners { Manners }
 import ./timing { Pace, Timing }
 import ./utensil { fork }
+import ./verdict { Verdict }
+
+pub const all_is_well = Verdict { deadlocks: [], livelocks: [], starving: [] }
 
 pub fn guest(forks: [Int], manners: Manners = :wait, appetite: Appetite = :normal) -> Diner {
   Diner { name: "Guest", manners, appetite, needs: forks.map(number => fork(number)) }

@@ -2,6 +2,7 @@
 import random { Rng }
 import ./diner { Diner, Ticks }
 
+const grace = 3
 const polite_pause = 2
 const longest_random_pause = 8
 
@@ -21,6 +22,14 @@ fn Timing.vary(edit self, usual: Ticks) -> Ticks {
 }
 
 pub fn Timing.thinking_time(edit self, diner: Diner) -> Ticks { @vary(diner.appetite.thinks_for) }
+
+// In lockstep everyone first gets hungry at the same moment, whatever their appetite.
+pub fn Timing.settling_time(edit self, diner: Diner) -> Ticks {
+  match @pace {
+    :lockstep => grace
+    :natural => @thinking_time(diner)
+  }
+}
 
 pub fn Timing.eating_time(edit self, diner: Diner) -> Ticks { @vary(diner.appetite.eats_for) }
 

@@ -1,7 +1,5 @@
-import ./helpers { AnyTable, guest, in_lockstep, ring, run }
+import ./helpers { AnyTable, all_is_well, guest, in_lockstep, ring, run }
 import ./manners { Manners }
-
-const all_is_well = Verdict { deadlocks: [], livelocks: [], starving: [] }
 
 test "a frozen circle is a deadlock and nothing else" {
   var dinner = in_lockstep(ring(5, :wait))

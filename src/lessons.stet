@@ -1,0 +1,46 @@
+// Tables that are laid to show one thing each.
+import ./dinner { Dinner }
+import ./manners { Manners }
+import ./seating
+import ./timing { Pace, Timing }
+import ./utensil { Utensil }
+
+pub table Lesson | title: Str            | manners: Manners | pace: Pace {
+  deadlock       | "The frozen circle"   | :wait            | :lockstep
+  livelock       | "After you"           | :back_off        | :lockstep
+  starvation     | "Greedy neighbours"   | :all_or_none     | :lockstep
+  odd_one_out    | "The odd one out"     | :wait            | :lockstep
+  dice           | "Courtesy with dice"  | :random_back_off | :lockstep
+  waiter         | "Ask the waiter"      | :waiter          | :lockstep
+  spoon          | "One serving spoon"   | :ordered         | :lockstep
+  bad_luck       | "It worked yesterday" | :wait            | :natural
+}
+
+pub fn Lesson.hint(self) -> Str {
+  match self {
+    :deadlock => "Everyone takes their left fork, and keeps it while they wait for the right."
+    :livelock => "Everyone puts their fork back if the other is taken, all at the same moment."
+    :starvation => "Erasmus takes both forks or none, but greedy neighbours take turns to eat."
+    :odd_one_out => "Erasmus starts with the right fork, so the circle can never close."
+    :dice => "Everyone backs off for a random time, which breaks up the dance of lesson 2."
+    :waiter => "The appetites of lesson 3, but a waiter serves whoever got hungry first."
+    :spoon => "Numbered order can't deadlock, but one spoon means one meal at a time."
+    :bad_luck => "The manners of lesson 1, at a natural pace. All seems well. Speed up, and wait."
+  }
+}
+
+pub fn Lesson.number(self) -> Int { Int(self) + 1 }
+
+pub fn Lesson.dinner(self) -> Dinner {
+  // Five diners would take hours to deadlock by chance.
+  var guests = seating.round_table(if self is :bad_luck { 3 } else { 5 }, @manners)
+  match self {
+    :deadlock | :livelock | :dice => {}
+    :starvation | :waiter => (guests[0].appetite, guests[3].appetite) = (:greedy, :greedy)
+    :odd_one_out => guests[4].manners = :reversed
+    :spoon => for edit guest in guests { guest.needs.push(Utensil { kind: :spoon, number: 6 }) }
+    :bad_luck => for edit guest in guests { guest.appetite = :light }
+  }
+
+  Dinner(guests, Timing(@pace))
+}

@@ -1,0 +1,45 @@
+import ./dinner { Dinner }
+import ./helpers { all_is_well, run }
+import ./verdict { Verdict }
+
+fn after(lesson: Lesson, ticks: Size) -> Dinner {
+  var dinner = lesson.dinner()
+  run(edit dinner, ticks)
+  dinner
+}
+
+test "the first three lessons each show one way to go hungry for ever" {
+  (lesson, expected, fed) = each(
+    (Lesson.deadlock, Verdict { ..all_is_well, deadlocks: [[0, 1, 2, 3, 4]] }, 0),
+    (Lesson.livelock, Verdict { ..all_is_well, livelocks: [[0, 1, 2, 3, 4]] }, 0),
+    (Lesson.starvation, Verdict { ..all_is_well, starving: [4] }, 4),
+  )
+
+  dinner = after(lesson, each(70, 2000))
+  expect Verdict(dinner.diners) == expected
+  expect dinner.diners.count(diner => diner.meals > 0) == fed
+}
+
+test "each cure keeps everyone fed" {
+  var dinner = each(Lesson.odd_one_out, Lesson.dice, Lesson.waiter, Lesson.spoon).dinner()
+  for _ in 0..1000 {
+    dinner.tick()
+    verdict = Verdict(dinner.diners)
+    expect verdict.deadlocks.is_empty() and verdict.livelocks.is_empty()
+  }
+
+  expect dinner.diners.all(diner => diner.meals >= 30)
+}
+
+test "with one spoon, they eat one at a time" {
+  var dinner = Lesson.spoon.dinner()
+  for _ in 0..200 {
+    dinner.tick()
+    expect dinner.diners.count(diner => diner.is_eating()) <= 1
+  }
+}
+
+test "the last lesson goes well for a while, and then freezes" {
+  expect Verdict(after(:bad_luck, 300).diners) == all_is_well
+  expect Verdict(after(:bad_luck, 400).diners).deadlocks == [[0, 1, 2]]
+}

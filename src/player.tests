@@ -1,0 +1,32 @@
+// Someone at the keyboard of the whole program, with no terminal.
+import extra/term_ui as ui
+import extra/tui { Frame }
+import ./app { App }
+import ./view
+
+pub type Player { pub app: App, pub session: ui.Session, pub frame: Frame }
+
+// Starts the program, and presses these keys.
+pub fn Player.new(keys: Str, size: (Size, Size) = (80, 24)) -> Player {
+  var player = Player { app: App.new(), session: ui.Session.new(size), frame: Frame.new((0, 0)) }
+  player.press(keys)
+  player
+}
+
+pub fn Player.look(edit self) {
+  @frame = @session.render((edit provider) => with ui.View = edit provider { view.show(edit @app) })
+}
+
+pub fn Player.press(edit self, keys: Str) {
+  @session.send_keys(keys, uses_alt: false)
+  @look()
+}
+
+pub fn Player.watch_for(edit self, time: Duration) {
+  for _ in 0..time / 10ms {
+    @session.advance(10ms)
+    @look()
+  }
+}
+
+pub fn Player.sees(self, text: Str) -> Bool { @frame.text().contains(text) }
