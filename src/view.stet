@@ -2,19 +2,22 @@
 import extra/term_ui as ui
 import extra/tui { Run, Style }
 import ./app { App }
+import ./chart
 import ./lessons { Lesson }
+import ./mood
+import ./verdict { Verdict }
 
 // This runs again after every key or timer, so the state may change only inside a handler.
 pub fn show(edit app: App) {
   if not app.is_paused and ui.every("tick", 1s / app.ticks_a_second()) { app.tick() }
   handle_keys(edit app)
 
-  header(app)
-  for seat, diner in app.dinner.diners {
-    ui.label(" {diner.name} is {diner.activity}", style: Style { reverse: seat == app.selected })
-  }
+  diners = app.dinner.diners
+  verdict = Verdict(diners)
+  moods = mood.moods(diners, verdict)
 
-  ui.spacer()
+  header(app)
+  ui.canvas((edit frame) => chart.draw_bars(edit frame, diners, moods, app.selected))
   key_row([
     ("1-8", "lesson"),
     ("space", "pause"),

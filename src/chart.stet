@@ -1,0 +1,89 @@
+// The bars of each diner's meals and longest wait.
+import extra/tui { Frame, Style }
+import ./diner { Diner }
+import ./mood { Mood }
+
+const eighths: List<Text> = ["", "▏", "▎", "▍", "▌", "▋", "▊", "▉"]
+
+// A scale doubles when a bar outgrows it, so that bars are seen to grow even if they're all equal.
+fn scale_for(largest: Int) -> Int {
+  var scale = 10
+  while scale < largest { scale *= 2 }
+  scale
+}
+
+expect scale_for(0) == 10 and scale_for(10) == 10 and scale_for(41) == 80
+
+// The length is rounded up, so that only 0 has no bar.
+fn bar(value: Int, scale: Int, width: Size) -> Text {
+  length = (value * width * 8).ceil_div(scale)
+  "█".repeat(length / 8) + eighths[length % 8]
+}
+
+expect bar(0, 10, 5) == "" and bar(5, 10, 5) == "██▌" and bar(10, 10, 5) == "█████"
+expect bar(1, 10_000, 5) == "▏"
+
+// Returns the first seat that's shown and the end, keeping the selected one in view.
+fn visible_seats(count: Size, selected: Size, rows: Size) -> (Size, Size) {
+  if count <= rows { return (0, count) }
+  first = (selected - rows / 2).clamp(0, count - rows)
+  (first, first + rows)
+}
+
+expect visible_seats(5, 4, 9) == (0, 5) and visible_seats(20, 0, 4) == (0, 4)
+expect visible_seats(20, 10, 4) == (8, 12) and visible_seats(20, 19, 4) == (16, 20)
+
+// Draws a heading, and below it a row for each diner that there's room for.
+pub fn draw_bars(edit frame: Frame, diners: [Diner], moods: [Mood], selected: Size) {
+  seats = visible_seats(diners.size, selected, max(frame.rows - 1, 0))
+  left = draw_names(edit frame, diners, moods, selected, seats)
+  width = (frame.columns - left) / 2
+  meals = Series { title: "Meals", mood: :eating, values: diners.map(diner => diner.meals) }
+  waits = Series {
+    title: "Longest wait",
+    mood: :waiting,
+    values: diners.map(diner => diner.longest_wait),
+  }
+
+  meals.draw(edit frame, left, width - 1, seats)
+  waits.draw(edit frame, left + width, width, seats)
+}
+
+// Returns the column after the names.
+fn draw_names(
+  edit frame: Frame,
+  diners: [Diner],
+  moods: [Mood],
+  selected: Size,
+  seats: (Size, Size),
+) -> Int {
+  (first, end) = seats
+  if end - first < diners.size {
+    frame.put(0, 0, "↕ {selected + 1}/{diners.size}", Style { dim: true })
+  }
+
+  for seat in first..end {
+    style = Style { color: moods[seat].color, reverse: seat == selected }
+    frame.put(0, seat - first + 1, diners[seat].name, style)
+  }
+
+  (diners.map(diner => diner.name.size).max() else 0) + 1
+}
+
+data Series { title: Text, mood: Mood, values: List<Int> }
+
+fn Series.draw(self, edit frame: Frame, left: Int, width: Int, seats: (Size, Size)) {
+  (first, end) = seats
+  scale = scale_for(@values.max() else 0)
+  digits = "{scale}".size
+  frame.put(left, 0, @title, Style { bold: true })
+  for row, value in @values[first..end] {
+    frame.put(left, row + 1, "{value}".pad_start(digits), Style {})
+    frame.put(
+      left + digits + 1,
+      row + 1,
+      bar(value, scale, max(width - digits - 1, 0)),
+      @mood.style(),
+    )
+  }
+}
