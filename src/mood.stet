@@ -21,6 +21,9 @@ pub table Mood | word: Str    | color: Color {
 
 pub fn Mood.style(self) -> Style { Style { color: @color } }
 
+// The style of a utensil that they hold.
+pub fn Mood.in_hand(self) -> Style { Style { color: @color, reverse: true, bold: true } }
+
 // Returns the mood at each seat.
 pub fn moods(diners: [Diner], verdict: Verdict) -> List<Mood> {
   var all = List.filled_by(diners.size, seat => everyday_mood(diners, seat))

@@ -10,3 +10,5 @@ pub table Kind | symbol: Str {
 pub data Utensil { kind: Kind, number: Int }
 
 pub fn fork(number: Int) -> Utensil { Utensil { kind: :fork, number } }
+
+pub fn Utensil.label(self) -> Text { "{@kind.symbol}{@number}" }

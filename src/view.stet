@@ -2,6 +2,7 @@
 import extra/term_ui as ui
 import extra/tui { Run, Style }
 import ./app { App }
+import ./captions
 import ./chart
 import ./lessons { Lesson }
 import ./mood
@@ -18,6 +19,8 @@ pub fn show(edit app: App) {
 
   header(app)
   ui.canvas((edit frame) => chart.draw_bars(edit frame, diners, moods, app.selected))
+  captions.introduce(diners, app.selected, moods[app.selected])
+  captions.announce(diners, verdict)
   key_row([
     ("1-8", "lesson"),
     ("space", "pause"),

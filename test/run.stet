@@ -29,9 +29,11 @@ fn main() {
   :started(child) = exec.start(program, options) else panic("it didn't start")
   terminal = Exec.stream(child, :input) else panic("it has no terminal")
   var screen = tui.Pane.new(80, 24, 0)
-  wait_for(terminal, edit screen, "The frozen circle")
-  terminal.add("2".bytes)
-  wait_for(terminal, edit screen, "After you")
+  wait_for(terminal, edit screen, "DEADLOCK")
+  terminal.add("++2".bytes)
+  wait_for(terminal, edit screen, "LIVELOCK")
+  terminal.add("+3".bytes)
+  wait_for(terminal, edit screen, "STARVATION")
   terminal.add("q".bytes)
 
   // Read to the end, since it can't end while the terminal's buffer is full.

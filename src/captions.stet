@@ -1,0 +1,100 @@
+// The words under the picture: how dinner is going, and what the selected diner is up to.
+import extra/term_ui as ui
+import extra/tui { Run, Style }
+import ./diner { Diner }
+import ./mood { Mood }
+import ./verdict { Verdict }
+import ./waiting
+
+data Notice { title: Text, mood: Mood, who: Text, why: Text }
+
+// Every kind of trouble gets a line. If there's only one, the second line explains it.
+pub fn announce(diners: [Diner], verdict: Verdict) {
+  all = notices(diners, verdict)
+  for notice in all {
+    badge = Run {
+      text: " {notice.title} ",
+      style: Style { color: notice.mood.color, reverse: true, bold: true },
+    }
+
+    ui.styled_text(
+      [plain(" "), badge, Run { text: " {notice.who}", style: notice.mood.style() }],
+      wraps: false,
+    )
+  }
+
+  if all is [only] { ui.label(" {only.why}") }
+}
+
+fn plain(take text: Text) -> Run { Run { text, style: Style {} } }
+
+fn notices(diners: [Diner], verdict: Verdict) -> List<Notice> {
+  var found = List<Notice>()
+  if not verdict.deadlocks.is_empty() {
+    found.push(Notice {
+      title: "DEADLOCK",
+      mood: :frozen,
+      who: name_circles(diners, verdict.deadlocks),
+      why: "A frozen circle: each waits for the next, and none of them will let go.",
+    })
+  }
+
+  if not verdict.livelocks.is_empty() {
+    found.push(Notice {
+      title: "LIVELOCK",
+      mood: :yielding,
+      who: name_circles(diners, verdict.livelocks),
+      why: "Endless politeness: utensils go up and down, but none of them gets to eat.",
+    })
+  }
+
+  if not verdict.starving.is_empty() {
+    found.push(Notice {
+      title: "STARVATION",
+      mood: :starving,
+      who: names(diners, verdict.starving).join(", "),
+      why: "Still hungry, while rivals for the same utensils eat again and again.",
+    })
+  }
+
+  if found.is_empty() { [all_clear(diners)] } else { found }
+}
+
+fn all_clear(diners: [Diner]) -> Notice {
+  eating = diners.count(diner => diner.is_eating())
+  hungry = diners.count(diner => diner.is_hungry())
+  Notice {
+    title: "DINING",
+    mood: :eating,
+    who: "{eating} eating, {hungry} hungry, {diners.size - eating - hungry} thinking",
+    why: "{diners.sum(diner => diner.meals).with_noun("meal", "meals")} so far.",
+  }
+}
+
+fn names(diners: [Diner], seats: [Size]) -> List<Text> { seats.map(seat => diners[seat].name) }
+
+fn name_circles(diners: [Diner], circles: [List<Size>]) -> Text {
+  circles.map(circle => names(diners, circle + [circle[0]]).join(" → ")).join(", and ")
+}
+
+// The utensils that they hold are highlighted.
+pub fn introduce(diners: [Diner], seat: Size, mood: Mood) {
+  diner = diners[seat]
+  var runs: List<Run> = [
+    Run { text: " {diner.name}", style: Style { color: mood.color, bold: true } },
+    plain(" · {diner.manners.title} · {diner.appetite} eater · needs"),
+  ]
+
+  if diner.needs.is_empty() { runs.push(plain(" nothing")) }
+  for utensil in diner.needs {
+    style = if diner.held.has(utensil) { mood.in_hand() } else { Style {} }
+    runs += [plain(" "), Run { text: utensil.label(), style }]
+  }
+
+  blockers = waiting.blockers(diners, seat)
+  if not blockers.is_empty() {
+    runs.push(plain(" · waits for {names(diners, blockers).join(", ")}"))
+  }
+
+  ui.styled_text(runs, wraps: false)
+}
