@@ -6,6 +6,7 @@ import ./captions
 import ./chart
 import ./lessons { Lesson }
 import ./mood
+import ./picture
 import ./verdict { Verdict }
 
 // This runs again after every key or timer, so the state may change only inside a handler.
@@ -18,7 +19,16 @@ pub fn show(edit app: App) {
   moods = mood.moods(diners, verdict)
 
   header(app)
-  ui.canvas((edit frame) => chart.draw_bars(edit frame, diners, moods, app.selected))
+  ui.row(height: :fill, () => {
+    ui.canvas(
+      width: :percent(57),
+      (edit frame) => picture.draw(edit frame, diners, moods, app.selected),
+    )
+    ui.panel("", width: :fill, border_style: Style { dim: true }, () => {
+      ui.canvas((edit frame) => chart.draw_bars(edit frame, diners, moods, app.selected))
+    })
+  })
+
   captions.introduce(diners, app.selected, moods[app.selected])
   captions.announce(diners, verdict)
   key_row([
@@ -53,7 +63,7 @@ fn handle_keys(edit app: App) {
 }
 
 fn header(app: App) {
-  bar = Style { reverse: true }
+  bar = Style { color: :numbered(230), background: picture.wood }
   speed = if app.is_paused { "paused" } else { "{app.ticks_a_second()}/s" }
   ui.row(style: bar, () => {
     ui.label(" Table Manners ", style: Style { ..bar, bold: true })
