@@ -44,15 +44,13 @@ fn lay_out(columns: Size, rows: Size, seat_count: Size, detail: Detail) -> Floor
   across = F64(max(columns - detail.columns, 1)) / 2.0
   down = F64(max(rows - detail.rows, 1)) / 2.0
 
+  // A cell is about twice as tall as it's wide, so this keeps the table nearly round.
+  radius = Point { x: min(across, down * 2.7), y: min(down, across / 2.0) }
+
   // With an odd number, nobody sits at the very bottom, so the table moves down to share the slack.
-  slack = if seat_count % 2 == 1 { down * (1.0 - (pi / F64(seat_count)).cos()) } else { 0.0 }
-  FloorPlan {
-    detail,
-    seat_count,
-    middle: Point { x: F64(columns) / 2.0, y: F64(rows) / 2.0 + (slack / 2.0).round() },
-    // A cell is about twice as tall as it's wide, so this keeps the table nearly round.
-    radius: Point { x: min(across, down * 2.7), y: min(down, across / 2.0) },
-  }
+  slack = if seat_count % 2 == 1 { radius.y * (1.0 - (pi / F64(seat_count)).cos()) } else { 0.0 }
+  middle = Point { x: F64(columns) / 2.0, y: F64(rows) / 2.0 + (slack / 2.0).round() }
+  FloorPlan { detail, seat_count, middle, radius }
 }
 
 fn FloorPlan.has_elbow_room(self) -> Bool {

@@ -1,9 +1,11 @@
 // The table, seen from above.
 import extra/tui { Color, Frame, Style }
+import ./arrow { Stroke }
 import ./diner { Diner }
 import ./floor_plan { Cell, FloorPlan, Point, cell_at }
 import ./mood { Mood }
 import ./utensil { Utensil }
+import ./waiting
 
 pub const wood: Color = :rgb(66, 44, 30)
 const silver = Style { color: :numbered(253) }
@@ -27,6 +29,7 @@ pub fn draw(edit frame: Frame, diners: [Diner], moods: [Mood], selected: Size) {
 
   // This comes last so that it's on top in a crowd.
   picture.draw_diner(selected, diners[selected], moods[selected], is_selected: true)
+  picture.draw_arrows(diners, moods)
   picture.draw_utensils(diners, moods)
   frame = take picture.frame
 }
@@ -81,6 +84,32 @@ fn Picture.draw_diner(edit self, seat: Size, diner: Diner, mood: Mood, is_select
 }
 
 fn Picture.is_free(self, cell: Cell) -> Bool { not @labels.has(cell) and not @clutter.has(cell) }
+
+fn Picture.draw_arrows(edit self, diners: [Diner], moods: [Mood]) {
+  // Arrows that cross share a cell's dots.
+  var dots = Map<Cell, u8>()
+  for seat, mood in moods {
+    for blocker in waiting.blockers(diners, seat) {
+      var strokes = @visible_strokes(seat, blocker)
+      tip = strokes.pop() else continue
+      for stroke in strokes {
+        edit inked = dots.get_or_insert(stroke.cell, 0)
+        inked |= stroke.dots
+        @write(stroke.cell, arrow.braille(inked), mood.style())
+      }
+
+      @write(tip.cell, tip.head(), mood.style())
+      @clutter.add(tip.cell)
+    }
+  }
+}
+
+// An arrow passes under other labels and arrowheads, and stops at the label that it points to.
+fn Picture.visible_strokes(self, from: Size, to: Size) -> List<Stroke> {
+  strokes = arrow.between(@plan, from, to)
+  end = strokes.find_where(stroke => @labels.get(stroke.cell) == some(to)) else strokes.size
+  strokes[..end].filter(stroke => @is_free(stroke.cell))
+}
 
 // A utensil lies among those who need it, and moves in front of whoever picks it up.
 fn Picture.draw_utensils(edit self, diners: [Diner], moods: [Mood]) {

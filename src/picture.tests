@@ -12,7 +12,7 @@ fn picture_of(dinner: Dinner) -> Frame {
 test "each lesson's picture has every diner and utensil once, with held ones highlighted" {
   var dinner = each(Lesson.all).dinner()
   for _ in 0..60 {
-    run(edit dinner, 1)
+    dinner.tick()
     frame = picture_of(dinner)
     text = frame.text()
     highlighted = frame.runs().flat_map(row => row.filter(part => part.style.reverse))
@@ -25,4 +25,46 @@ test "each lesson's picture has every diner and utensil once, with held ones hig
       }
     }
   }
+}
+
+// Returns the middle of each place where the word is drawn.
+fn places_of(frame: Frame, word: Str) -> List<Cell> {
+  var places = List<Cell>()
+  text = frame.text()
+  for row, line in text.lines() {
+    letters = line.char_list()
+    for column in 0..letters.size {
+      if letters[column..].first_items(word.char_count()) == word.char_list() {
+        places.push((column + word.char_count() / 2, row))
+      }
+    }
+  }
+
+  places
+}
+
+test "there's an arrowhead beside each diner who's waited for, and no others" {
+  var dinner = each(Lesson.all).dinner()
+  for _ in 0..60 {
+    dinner.tick()
+    frame = picture_of(dinner)
+    names = dinner.diners.map(diner => places_of(frame, diner.name)[0])
+    heads = "►◢▼◣◄◤▲◥".char_list().flat_map(head => places_of(frame, "{head}"))
+    pointed_at = heads.filter_map(((column, row)) => {
+      names.find_min_by(((x, y)) => (x - column).abs() + 2 * (y + 1 - row).abs())
+    })
+
+    var waited_for = List<Size>()
+    for seat in 0..names.size { waited_for += waiting.blockers(dinner.diners, seat) }
+    expect pointed_at.sorted() == waited_for.sorted()
+  }
+}
+
+test "the frozen circle's arrows go counterclockwise" {
+  var dinner = Lesson.deadlock.dinner()
+  run(edit dinner, 3)
+  frame = picture_of(dinner)
+  expect places_of(frame, "◄") is [(_, top)]
+    and places_of(frame, "►") is [(_, bottom)]
+    and top < bottom
 }
