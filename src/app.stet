@@ -1,17 +1,24 @@
 // The program's state. This module knows nothing about the screen.
-import ./diner { Diner }
+import ./diner { Appetite, Diner }
 import ./dinner { Dinner }
 import ./lessons { Lesson }
+import ./manners { Manners }
 
 // In ticks a second.
 const speeds = [1, 2, 4, 8, 20, 50]
 
+pub type Dialog = closed | manners
+
 pub type App {
-  pub readonly lesson: Lesson,
+  // This is none once the user has changed the table, since the lesson's hint may then be wrong.
+  pub readonly lesson: Lesson?,
   pub readonly dinner: Dinner,
   pub readonly selected: Size = 0,
   pub is_paused: Bool = false,
   speed: Size = 2,
+  pub dialog: Dialog = :closed,
+  // The highlighted line of the dialog.
+  pub choice: Size = 0,
 }
   claim @selected < @dinner.diners.size
   claim @speed < speeds.size
@@ -41,4 +48,25 @@ pub fn App.diner(self) -> read Diner { @dinner.diners[@selected] }
 
 pub fn App.move_selection(edit self, seats: Int) {
   @selected = (@selected + seats).floor_mod(@dinner.diners.size)
+}
+
+pub fn App.open_manners_menu(edit self) {
+  @choice = Int(@diner().manners)
+  @dialog = :manners
+}
+
+pub fn App.teach(edit self, manners: Manners) {
+  @dinner.teach(@selected, manners)
+  (@lesson, @dialog) = (none, :closed)
+}
+
+pub fn App.teach_everyone(edit self, manners: Manners) {
+  for seat in 0..@dinner.diners.size { @dinner.teach(seat, manners) }
+  (@lesson, @dialog) = (none, :closed)
+}
+
+pub fn App.change_appetite(edit self) {
+  next = Appetite.all[(Int(@diner().appetite) + 1) % Appetite.all.size]
+  @dinner.set_appetite(@selected, next)
+  @lesson = none
 }

@@ -1,5 +1,5 @@
 import ./helpers { guest, in_lockstep, run }
-import ./player { Player }
+import ./player { Player, down }
 
 test "each kind of trouble is announced by its own name, and no other" {
   circle = "Arendt → Bacon → Cicero → Diotima → Erasmus → Arendt"
@@ -24,6 +24,6 @@ test "one kind of trouble doesn't hide another" {
 }
 
 test "the selected diner is described" {
-  player = Player("...\x1b[B")
+  player = Player("...{down}")
   expect player.sees("Bacon · left first · normal eater · needs Ψ2 Ψ3 · waits for Cicero")
 }

@@ -96,6 +96,12 @@ pub fn Diner.eat_if_ready(edit self, edit timing: Timing) {
   }
 }
 
+// Puts everything down. A meal that's cut short isn't counted, and leaves them hungry.
+pub fn Diner.start_over(edit self) {
+  @held.clear()
+  if @activity is not :thinking(_) { @activity = :reaching }
+}
+
 // Returns the seat of whoever holds the utensil.
 pub fn holder(diners: [Diner], utensil: Utensil) -> Size? {
   diners.find_where(diner => diner.held.has(utensil))

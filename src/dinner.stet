@@ -1,5 +1,6 @@
 // A dinner in progress. Only this module can change who holds what, or count a meal.
-import ./diner { Diner, holder, holds_everything, is_served_before }
+import ./manners { Manners }
+import ./diner { Appetite, Diner, holder, holds_everything, is_served_before }
 import ./timing { Timing }
 import ./utensil { Utensil }
 import ./verdict
@@ -130,4 +131,28 @@ fn Dinner.is_kept_in_line(self, seat: Size) -> Bool {
   }
 
   false
+}
+
+spec fn have_same_meals(a: [Diner], b: [Diner]) -> Bool {
+  a.size == b.size and every seat in 0..a.size { a[seat].meals == b[seat].meals }
+}
+
+pub fn Dinner.teach(edit self, seat: Size, manners: Manners) {
+  claim have_same_meals(@diners, old @diners)
+
+  if @diners[seat].manners == manners { return }
+  @diners[seat].start_over()
+  @diners[seat].manners = manners
+  @forget_courtesies()
+}
+
+pub fn Dinner.set_appetite(edit self, seat: Size, appetite: Appetite) {
+  claim have_same_meals(@diners, old @diners)
+
+  @diners[seat].appetite = appetite
+}
+
+// A livelock has to show itself again after a change that may have cured it.
+fn Dinner.forget_courtesies(edit self) {
+  for edit diner in @diners { diner.seen.forget_courtesies() }
 }

@@ -4,6 +4,10 @@ import extra/tui { Frame }
 import ./app { App }
 import ./view
 
+pub const up = "\x1b[A"
+pub const down = "\x1b[B"
+pub const escape = "\x1b"
+
 pub type Player { pub app: App, pub session: ui.Session, pub frame: Frame }
 
 // Starts the program, and presses these keys.

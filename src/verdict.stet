@@ -15,6 +15,8 @@ pub data Sightings {
   rival_meals: Int = 0,
 }
 
+pub fn Sightings.forget_courtesies(edit self) { self = Sightings { rival_meals: @rival_meals } }
+
 // Returns the diner's sightings, with those of the tick that has just ended added.
 pub fn watch(diners: [Diner], seat: Size) -> Sightings {
   diner = diners[seat]
@@ -25,7 +27,8 @@ pub fn watch(diners: [Diner], seat: Size) -> Sightings {
 
   // Courtesy isn't fruitless if it lets a rival eat.
   if diners.any(other => other.is_eating() and other.shares_with(diner)) {
-    return Sightings { rival_meals: seen.rival_meals }
+    seen.forget_courtesies()
+    return seen
   }
 
   wanted = diner.next_utensil() else return seen

@@ -4,6 +4,8 @@ import extra/tui { Run, Style }
 import ./app { App }
 import ./captions
 import ./chart
+import ./dialogs
+import ./key_row { key_row }
 import ./lessons { Lesson }
 import ./mood
 import ./picture
@@ -31,6 +33,7 @@ pub fn show(edit app: App) {
 
   captions.introduce(diners, app.selected, moods[app.selected])
   captions.announce(diners, verdict)
+  key_row([("↑↓", "diner"), ("m", "manners"), ("g", "greed")])
   key_row([
     ("1-8", "lesson"),
     ("space", "pause"),
@@ -40,6 +43,8 @@ pub fn show(edit app: App) {
     ("r", "restart"),
     ("q", "quit"),
   ])
+
+  dialogs.show(edit app)
 }
 
 fn handle_keys(edit app: App) {
@@ -49,6 +54,9 @@ fn handle_keys(edit app: App) {
 
   if ui.is_pressed(:down) or ui.is_pressed(:right) { app.move_selection(1) }
   if ui.is_pressed(:up) or ui.is_pressed(:left) { app.move_selection(-1) }
+  if ui.is_pressed(:char('m')) or ui.is_pressed(:enter) { app.open_manners_menu() }
+  if ui.is_pressed(:char('g')) { app.change_appetite() }
+
   if ui.is_pressed(:char(' ')) { app.is_paused = not app.is_paused }
   if ui.is_pressed(:char('.')) {
     app.is_paused = true
@@ -65,22 +73,14 @@ fn handle_keys(edit app: App) {
 fn header(app: App) {
   bar = Style { color: :numbered(230), background: picture.wood }
   speed = if app.is_paused { "paused" } else { "{app.ticks_a_second()}/s" }
+  title = app.lesson.map(lesson => "{lesson.number()}. {lesson.title}") else "Your own table"
+  hint =
+    app.lesson?.hint() else "Changes take effect at once. Press r to see this table from the start."
   ui.row(style: bar, () => {
     ui.label(" Table Manners ", style: Style { ..bar, bold: true })
-    ui.label(" {app.lesson.number()}. {app.lesson.title}", style: bar, width: :fill)
+    ui.label(" {title}", style: bar, width: :fill)
     ui.label("tick {app.dinner.ticks} · {app.dinner.timing.pace} · {speed} ", style: bar)
   })
 
-  ui.label(" {app.lesson.hint()}", style: Style { italic: true })
-}
-
-// Lists keys, each with what it does.
-fn key_row(keys: [(Str, Str)]) {
-  var runs = List<Run>()
-  for (key, action) in keys {
-    runs.push(Run { text: " {key}", style: Style { color: :cyan, bold: true } })
-    runs.push(Run { text: " {action} ", style: Style {} })
-  }
-
-  ui.styled_text(runs)
+  ui.label(" {hint}", style: Style { italic: true })
 }

@@ -1,4 +1,4 @@
-import ./player { Player }
+import ./player { Player, down, up }
 
 test "dinner runs by itself, faster or slower" {
   (keys, ticks) = each(("", 4), ("+", 8), ("-", 2), ("-----", 1), ("+++++", 50))
@@ -28,6 +28,6 @@ test "a restart keeps the table and its pace" {
 }
 
 test "the selection goes round the table" {
-  expect Player("\x1b[A").app.diner().name == "Erasmus"
-  expect Player("\x1b[B".repeat(6)).app.diner().name == "Bacon"
+  expect Player(up).app.diner().name == "Erasmus"
+  expect Player(down.repeat(6)).app.diner().name == "Bacon"
 }

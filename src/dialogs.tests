@@ -1,0 +1,33 @@
+import ./player { Player, down, escape }
+
+test "the menu explains all the manners, and Escape changes nothing" {
+  var player = Player("...m{down}")
+  for manners in Manners.all {
+    expect player.sees(manners.title) and player.sees(manners.rule())
+  }
+
+  player.press(escape)
+  expect not player.sees("Teach") and player.sees("DEADLOCK")
+}
+
+test "teaching one diner to back off thaws the circle" {
+  var player = Player("...{down}m{down.repeat(3)}\r")
+  expect not player.sees("DEADLOCK")
+  player.press(".".repeat(60))
+  diners = player.app.dinner.diners
+  expect diners.map(diner => diner.manners) == [:wait, :back_off, :wait, :wait, :wait]
+  expect diners.all(diner => diner.meals > 0)
+}
+
+test "teaching everyone to ask the waiter feeds the starving" {
+  var player = Player("3" + ".".repeat(80) + "m{down}e")
+  expect player.sees("STARVATION")
+  player.press(".".repeat(20))
+  expect player.sees("DINING") and player.app.dinner.diners[4].meals == 2
+}
+
+test "a lesson's hint goes once the table has been changed" {
+  player = Player("g")
+  expect player.sees("greedy eater") and player.sees("Your own table")
+  expect not player.sees("left fork")
+}
