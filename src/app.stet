@@ -3,6 +3,7 @@ import ./diner { Appetite, Diner }
 import ./dinner { Dinner }
 import ./lessons { Lesson }
 import ./manners { Manners }
+import ./seating
 
 // In ticks a second.
 const speeds = [1, 2, 4, 8, 20, 50]
@@ -68,5 +69,19 @@ pub fn App.teach_everyone(edit self, manners: Manners) {
 pub fn App.change_appetite(edit self) {
   next = Appetite.all[(Int(@diner().appetite) + 1) % Appetite.all.size]
   @dinner.set_appetite(@selected, next)
+  @lesson = none
+}
+
+pub fn App.add_diner(edit self) {
+  seating.add_diner(edit @dinner, after: @selected)
+  @selected += 1
+  @lesson = none
+}
+
+// The last diner stays, since a newcomer needs someone to sit beside.
+pub fn App.remove_diner(edit self) {
+  if @dinner.diners.size == 1 { return }
+  seating.remove_diner(edit @dinner, @selected)
+  @selected = max(@selected - 1, 0)
   @lesson = none
 }

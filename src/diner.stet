@@ -64,6 +64,17 @@ pub fn Diner.shares_with(self, other: Diner) -> Bool {
   @needs.any(utensil => other.needs.has(utensil))
 }
 
+// Returns the same person, with empty hands and nothing on their record.
+pub fn Diner.newly_seated(self, edit timing: Timing) -> Diner {
+  Diner {
+    name: @name,
+    manners: @manners,
+    appetite: @appetite,
+    needs: @needs,
+    activity: :thinking(timing.settling_time(self)),
+  }
+}
+
 // Lets one tick go by.
 pub fn Diner.pass_time(edit self, edit timing: Timing) {
   if @is_hungry() {

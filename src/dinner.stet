@@ -40,20 +40,11 @@ pub proof fn rivals_never_eat_together(dinner: Dinner, a: Size, b: Size, utensil
   claim not (dinner.diners[a].activity is :eating(_) and dinner.diners[b].activity is :eating(_))
 }
 
-// Everyone sits down with empty hands and nothing on their record.
 pub fn Dinner.new(guests: [Diner], take timing: Timing) -> Dinner {
   claim every diner in result.diners { diner.meals == 0 }
 
-  Dinner {
-    timing,
-    diners: guests.map(guest => Diner {
-      name: guest.name,
-      manners: guest.manners,
-      appetite: guest.appetite,
-      needs: guest.needs,
-      activity: :thinking(timing.settling_time(guest)),
-    }),
-  }
+  diners = guests.map(guest => guest.newly_seated(edit timing))
+  Dinner { diners, timing }
 }
 
 // Everything that's put down in a tick is put down before anything is picked up.
@@ -150,6 +141,32 @@ pub fn Dinner.set_appetite(edit self, seat: Size, appetite: Appetite) {
   claim have_same_meals(@diners, old @diners)
 
   @diners[seat].appetite = appetite
+}
+
+pub fn Dinner.set_needs(edit self, seat: Size, take needs: List<Utensil>) {
+  claim have_same_meals(@diners, old @diners)
+
+  if @diners[seat].needs == needs { return }
+  @diners[seat].start_over()
+  @diners[seat].needs = needs
+  @forget_courtesies()
+}
+
+pub fn Dinner.welcome(edit self, seat: Size, guest: Diner) {
+  claim @diners[seat].meals == 0
+  claim have_same_meals(@diners[..seat], (old @diners)[..seat])
+  claim have_same_meals(@diners[seat + 1..], (old @diners)[seat..])
+
+  @diners.insert(seat, guest.newly_seated(edit @timing))
+  @forget_courtesies()
+}
+
+pub fn Dinner.dismiss(edit self, seat: Size) {
+  claim have_same_meals(@diners[..seat], (old @diners)[..seat])
+  claim have_same_meals(@diners[seat..], (old @diners)[seat + 1..])
+
+  _ = @diners.remove(seat)
+  @forget_courtesies()
 }
 
 // A livelock has to show itself again after a change that may have cured it.

@@ -17,7 +17,7 @@ pub fn ring(size: Size, manners: Manners) -> List<Diner> {
   List.filled_by(size, seat => guest([seat + 1, (seat + 1) % size + 1], manners))
 }
 
-pub fn in_lockstep(guests: [Diner]) -> Dinner { Dinner(guests, Timing(:lockstep)) }
+pub fn in_lockstep(guests: [Diner]) -> Dinner { Dinner(guests, Timing(:lockstep, seed: 1)) }
 
 pub fn run(edit dinner: Dinner, ticks: Size) {
   for _ in 0..ticks { dinner.tick() }

@@ -5,6 +5,9 @@ import ./seating
 import ./timing { Pace, Timing }
 import ./utensil { Utensil }
 
+// With these dice, the last lesson freezes after a minute or two at the usual speed.
+const seed = 8
+
 pub table Lesson | title: Str            | manners: Manners | pace: Pace {
   deadlock       | "The frozen circle"   | :wait            | :lockstep
   livelock       | "After you"           | :back_off        | :lockstep
@@ -42,5 +45,5 @@ pub fn Lesson.dinner(self) -> Dinner {
     :bad_luck => for edit guest in guests { guest.appetite = :light }
   }
 
-  Dinner(guests, Timing(@pace))
+  Dinner(guests, Timing(@pace, seed))
 }

@@ -1,7 +1,8 @@
 // Who sits at the table, and what's laid out for them.
 import ./diner { Diner }
+import ./dinner { Dinner }
 import ./manners { Manners }
-import ./utensil { fork }
+import ./utensil { Kind, Utensil, fork }
 
 const philosophers = """
   Arendt Bacon Cicero Diotima Erasmus Foot Gargi Hypatia Iqbal James Kant Laozi Mill
@@ -25,4 +26,84 @@ pub fn round_table(size: Size, manners: Manners) -> List<Diner> {
     manners,
     needs: [fork(seat + 1), fork((seat + 1) % size + 1)],
   })
+}
+
+// Returns everything that anyone needs, by number. Nothing else stays on the table.
+pub fn utensils(diners: [Diner]) -> List<Utensil> {
+  Set.of(diners.flat_map(diner => diner.needs)).keys().sorted_by(utensil => utensil.number)
+}
+
+// Returns a utensil with the lowest number that's free.
+pub fn new_utensil(kind: Kind, in_use: [Utensil]) -> Utensil {
+  taken = Set.of(in_use.map(utensil => utensil.number))
+  var number = 1
+  while taken.has(number) { number += 1 }
+  Utensil { kind, number }
+}
+
+fn new_name(diners: [Diner]) -> Text {
+  taken = Set.of(diners.map(diner => diner.name))
+  var index = 0
+  while taken.has(guest_name(index)) { index += 1 }
+  guest_name(index)
+}
+
+// Seats someone on a diner's right, with that diner's manners and appetite.
+pub fn add_diner(edit dinner: Dinner, after: Size) {
+  claim dinner.diners.size == old dinner.diners.size + 1
+
+  // Two diners face each other, so one's left is the other's right.
+  needs = if dinner.diners is [only] {
+    only.needs.reversed()
+  } else {
+    lay_place(edit dinner, after)
+  }
+
+  dinner.welcome(after + 1, Diner { ..dinner.diners[after], name: new_name(dinner.diners), needs })
+}
+
+// Returns what a newcomer needs: a fork on each side, and any spoon or knife that everyone shares.
+fn lay_place(edit dinner: Dinner, left: Size) -> List<Utensil> {
+  right = (left + 1) % dinner.diners.size
+  left_fork = fork_between(dinner.diners[left], dinner.diners[right])
+    else share_a_fork(edit dinner, left, right)
+  right_fork = new_utensil(:fork, utensils(dinner.diners))
+  exchange(edit dinner, right, left_fork, right_fork)
+  communal = dinner.diners[left].needs.filter(utensil => {
+    utensil.kind is not :fork and dinner.diners.all(diner => diner.needs.has(utensil))
+  })
+
+  [left_fork, right_fork] + communal
+}
+
+fn share_a_fork(edit dinner: Dinner, left: Size, right: Size) -> Utensil {
+  shared = new_utensil(:fork, utensils(dinner.diners))
+  dinner.set_needs(left, dinner.diners[left].needs + [shared])
+  dinner.set_needs(right, [shared] + dinner.diners[right].needs)
+  shared
+}
+
+// The neighbours close the gap, and share the fork that was on the leaver's left.
+pub fn remove_diner(edit dinner: Dinner, seat: Size) {
+  claim dinner.diners.size == old dinner.diners.size - 1
+
+  size = dinner.diners.size
+  (left, right) = ((seat + size - 1) % size, (seat + 1) % size)
+  if fork_between(dinner.diners[left], dinner.diners[seat]) is some(kept)
+      and fork_between(dinner.diners[seat], dinner.diners[right]) is some(cleared)
+      and not dinner.diners[right].needs.has(kept) {
+    exchange(edit dinner, right, cleared, kept)
+  }
+
+  dinner.dismiss(seat)
+}
+
+fn fork_between(left: Diner, right: Diner) -> Utensil? {
+  right.needs.first_where(utensil => utensil.kind is :fork and left.needs.has(utensil))
+}
+
+fn exchange(edit dinner: Dinner, seat: Size, given_up: Utensil, taken_up: Utensil) {
+  needs =
+    dinner.diners[seat].needs.map(utensil => if utensil == given_up { taken_up } else { utensil })
+  dinner.set_needs(seat, needs)
 }

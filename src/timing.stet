@@ -12,7 +12,7 @@ pub type Pace = lockstep | natural
 
 pub type Timing { pub pace: Pace, dice: Rng }
 
-pub fn Timing.new(pace: Pace, seed: u64 = 1) -> Timing { Timing { pace, dice: random.new(seed) } }
+pub fn Timing.new(pace: Pace, seed: u64) -> Timing { Timing { pace, dice: random.new(seed) } }
 
 fn Timing.vary(edit self, usual: Ticks) -> Ticks {
   match @pace {

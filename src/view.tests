@@ -31,3 +31,13 @@ test "the selection goes round the table" {
   expect Player(up).app.diner().name == "Erasmus"
   expect Player(down.repeat(6)).app.diner().name == "Bacon"
 }
+
+test "a newcomer is selected, and joins the circle after a restart" {
+  player = Player("ar...")
+  expect player.sees("Foot · left first") and player.sees("DEADLOCK  Arendt → Foot → Bacon")
+}
+
+test "the last diner can't be removed, and eats in peace" {
+  player = Player("...xxxxxxx" + ".".repeat(10))
+  expect player.app.dinner.diners.size == 1 and player.sees("1 meal so far")
+}
