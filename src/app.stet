@@ -4,11 +4,12 @@ import ./dinner { Dinner }
 import ./lessons { Lesson }
 import ./manners { Manners }
 import ./seating
+import ./utensil { Kind, Utensil }
 
 // In ticks a second.
 const speeds = [1, 2, 4, 8, 20, 50]
 
-pub type Dialog = closed | manners
+pub type Dialog = closed | manners | utensils
 
 pub type App {
   // This is none once the user has changed the table, since the lesson's hint may then be wrong.
@@ -20,6 +21,8 @@ pub type App {
   pub dialog: Dialog = :closed,
   // The highlighted line of the dialog.
   pub choice: Size = 0,
+  // What the dialog of utensils lists. One that loses its last user stays here, to be given again.
+  pub readonly tray: List<Utensil> = [],
 }
   claim @selected < @dinner.diners.size
   claim @speed < speeds.size
@@ -83,5 +86,29 @@ pub fn App.remove_diner(edit self) {
   if @dinner.diners.size == 1 { return }
   seating.remove_diner(edit @dinner, @selected)
   @selected = max(@selected - 1, 0)
+  @lesson = none
+}
+
+pub fn App.open_utensils(edit self) {
+  @tray = seating.utensils(@dinner.diners)
+  (@dialog, @choice) = (:utensils, 0)
+}
+
+// Lays out a new utensil for the selected diner.
+pub fn App.add_utensil(edit self, kind: Kind) {
+  utensil = seating.new_utensil(kind, @tray)
+  @choice = @tray.size
+  @tray.push(utensil)
+  @toggle_need(utensil)
+}
+
+pub fn App.toggle_need(edit self, utensil: Utensil) {
+  is_needed = not @diner().needs.has(utensil)
+  seating.set_need(edit @dinner, @selected, utensil, is_needed)
+  @lesson = none
+}
+
+pub fn App.set_everyones_need(edit self, utensil: Utensil, is_needed: Bool) {
+  for seat in 0..@dinner.diners.size { seating.set_need(edit @dinner, seat, utensil, is_needed) }
   @lesson = none
 }

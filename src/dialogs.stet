@@ -3,11 +3,13 @@ import extra/term_ui as ui
 import ./app { App }
 import ./key_row { key_row }
 import ./manners { Manners }
+import ./utensil { Utensil }
 
 pub fn show(edit app: App) {
   match app.dialog {
     :closed => {}
     :manners => manners_menu(edit app)
+    :utensils => utensil_tray(edit app)
   }
 }
 
@@ -34,4 +36,49 @@ fn manners_menu(edit app: App) {
     if ui.is_pressed(:char('e')) { app.teach_everyone(Manners.all[app.choice]) }
     close_on_escape(edit app)
   })
+}
+
+fn utensil_tray(edit app: App) {
+  ui.dialog("utensils", "What does {app.diner().name} need?", width: :fixed(70), gap: 1, () => {
+    needs = app.diner().needs.map(utensil => utensil.label())
+    ui.label(" From left to right: {if needs.is_empty() { "nothing" } else { needs.join(" ") }}")
+    app.choice = ui.list("tray", app.tray.size, app.choice, height: :fixed(9), index => {
+      ui.label(tray_line(app, app.tray[index]))
+    })
+
+    ui.column(() => {
+      key_row([
+        ("↑↓", "choose"),
+        ("space", "need or not"),
+        ("e", "everyone"),
+        ("n", "nobody"),
+        ("←→", "diner"),
+      ])
+      key_row([("f", "new fork"), ("s", "new spoon"), ("k", "new knife"), ("esc", "done")])
+    })
+
+    handle_tray_keys(edit app)
+    close_on_escape(edit app)
+  })
+}
+
+fn tray_line(app: App, utensil: Utensil) -> Text {
+  box = if app.diner().needs.has(utensil) { "[x]" } else { "[ ]" }
+  users =
+    app.dinner.diners.filter_map(diner => if diner.needs.has(utensil) { diner.name } else { none })
+  who = if users.is_empty() { "nobody" } else { users.join(", ") }
+  " {box} {utensil.label().pad_end(4)} {utensil.kind.name.pad_end(6)} for {who}"
+}
+
+fn handle_tray_keys(edit app: App) {
+  if ui.is_pressed(:right) { app.move_selection(1) }
+  if ui.is_pressed(:left) { app.move_selection(-1) }
+  if ui.is_pressed(:char('f')) { app.add_utensil(:fork) }
+  if ui.is_pressed(:char('s')) { app.add_utensil(:spoon) }
+  if ui.is_pressed(:char('k')) { app.add_utensil(:knife) }
+
+  utensil = copy app.tray.get(app.choice) else return
+  if ui.is_pressed(:char(' ')) or ui.is_pressed(:enter) { app.toggle_need(utensil) }
+  if ui.is_pressed(:char('e')) { app.set_everyones_need(utensil, is_needed: true) }
+  if ui.is_pressed(:char('n')) { app.set_everyones_need(utensil, is_needed: false) }
 }

@@ -1,4 +1,4 @@
-import ./player { Player, down, escape }
+import ./player { Player, down, escape, right }
 
 test "the menu explains all the manners, and Escape changes nothing" {
   var player = Player("...m{down}")
@@ -30,4 +30,28 @@ test "a lesson's hint goes once the table has been changed" {
   player = Player("g")
   expect player.sees("greedy eater") and player.sees("Your own table")
   expect not player.sees("left fork")
+}
+
+test "a new knife can be shared across the table" {
+  var player = Player("uk{right}{right} ")
+  expect player.sees("What does Cicero need?") and player.sees("[x] †6   knife  for Arendt, Cicero")
+  player.press(escape)
+  expect player.sees("needs Ψ3 Ψ4 †6")
+}
+
+test "a utensil can be for everyone, and one that's for nobody is cleared away" {
+  var player = Player("use")
+  expect player.sees("spoon  for Arendt, Bacon, Cicero, Diotima, Erasmus")
+  player.press("n")
+  expect player.sees("spoon  for nobody")
+  player.press(escape)
+  player.press("u")
+  expect not player.sees("φ6")
+}
+
+test "a fork of one's own thaws the circle" {
+  var player = Player("...u f")
+  player.press(escape)
+  player.press(".".repeat(60))
+  expect player.sees("needs Ψ2 Ψ6") and player.app.dinner.diners.all(diner => diner.meals > 0)
 }

@@ -72,3 +72,12 @@ test "at a natural pace, either diner may win a tie" {
 
   expect winners.size == 2 and winners.has(0) and winners.has(1)
 }
+
+test "a meal doesn't count if something more becomes required in the middle of it" {
+  var dinner = in_lockstep([guest([1]), guest([2], :wait, :greedy)])
+  run(edit dinner, 7)
+  expect dinner.diners[0].is_on_last_bite()
+  dinner.set_needs(0, [fork(1), fork(2)])
+  run(edit dinner, 3)
+  expect dinner.diners[0].meals == 0 and dinner.diners[0].is_hungry()
+}

@@ -6,6 +6,7 @@ import ./view
 
 pub const up = "\x1b[A"
 pub const down = "\x1b[B"
+pub const right = "\x1b[C"
 pub const escape = "\x1b"
 
 pub type Player { pub app: App, pub session: ui.Session, pub frame: Frame }

@@ -107,3 +107,10 @@ fn exchange(edit dinner: Dinner, seat: Size, given_up: Utensil, taken_up: Utensi
     dinner.diners[seat].needs.map(utensil => if utensil == given_up { taken_up } else { utensil })
   dinner.set_needs(seat, needs)
 }
+
+// A new need goes on the right of the others.
+pub fn set_need(edit dinner: Dinner, seat: Size, utensil: Utensil, is_needed: Bool) {
+  var needs = dinner.diners[seat].needs
+  if is_needed { needs.push_unique(utensil) } else { needs.retain(other => other != utensil) }
+  dinner.set_needs(seat, needs)
+}

@@ -33,7 +33,14 @@ pub fn show(edit app: App) {
 
   captions.introduce(diners, app.selected, moods[app.selected])
   captions.announce(diners, verdict)
-  key_row([("↑↓", "diner"), ("m", "manners"), ("g", "greed"), ("a", "add"), ("x", "remove")])
+  key_row([
+    ("↑↓", "diner"),
+    ("m", "manners"),
+    ("u", "utensils"),
+    ("g", "greed"),
+    ("a", "add"),
+    ("x", "remove"),
+  ])
   key_row([
     ("1-8", "lesson"),
     ("space", "pause"),
@@ -55,6 +62,7 @@ fn handle_keys(edit app: App) {
   if ui.is_pressed(:down) or ui.is_pressed(:right) { app.move_selection(1) }
   if ui.is_pressed(:up) or ui.is_pressed(:left) { app.move_selection(-1) }
   if ui.is_pressed(:char('m')) or ui.is_pressed(:enter) { app.open_manners_menu() }
+  if ui.is_pressed(:char('u')) { app.open_utensils() }
   if ui.is_pressed(:char('g')) { app.change_appetite() }
   if ui.is_pressed(:char('a')) { app.add_diner() }
   if ui.is_pressed(:char('x')) { app.remove_diner() }
