@@ -1,6 +1,6 @@
-// The bars of each diner's meals and longest wait.
-import extra/tui { Frame, Style }
-import ./diner { Diner }
+// The bars of each diner's meals and longest wait, and a timeline of what they've been doing.
+import extra/tui { Frame, Run, Style }
+import ./diner { Diner, Phase }
 import ./mood { Mood }
 
 const eighths: List<Text> = ["", "▏", "▎", "▍", "▌", "▋", "▊", "▉"]
@@ -33,8 +33,19 @@ fn visible_seats(count: Size, selected: Size, rows: Size) -> (Size, Size) {
 expect visible_seats(5, 4, 9) == (0, 5) and visible_seats(20, 0, 4) == (0, 4)
 expect visible_seats(20, 10, 4) == (8, 12) and visible_seats(20, 19, 4) == (16, 20)
 
+// The bars come first, and the timeline gets any room that's left.
+pub fn draw(edit frame: Frame, diners: [Diner], moods: [Mood], selected: Size) {
+  draw_bars(edit frame, diners, moods, selected)
+  top = diners.size + 2
+  if frame.rows - top > timeline_trimmings {
+    var timeline = Frame.new((frame.columns, frame.rows - top))
+    draw_timeline(edit timeline, diners, moods, selected)
+    frame.put_frame(0, top, timeline)
+  }
+}
+
 // Draws a heading, and below it a row for each diner that there's room for.
-pub fn draw_bars(edit frame: Frame, diners: [Diner], moods: [Mood], selected: Size) {
+fn draw_bars(edit frame: Frame, diners: [Diner], moods: [Mood], selected: Size) {
   seats = visible_seats(diners.size, selected, max(frame.rows - 1, 0))
   left = draw_names(edit frame, diners, moods, selected, seats)
   width = (frame.columns - left) / 2
@@ -85,5 +96,39 @@ fn Series.draw(self, edit frame: Frame, left: Int, width: Int, seats: (Size, Siz
       bar(value, scale, max(width - digits - 1, 0)),
       @mood.style(),
     )
+  }
+}
+
+// The rows of its heading and its legend.
+const timeline_trimmings = 2
+
+fn draw_timeline(edit frame: Frame, diners: [Diner], moods: [Mood], selected: Size) {
+  (first, end) = visible_seats(diners.size, selected, frame.rows - timeline_trimmings)
+  left = draw_names(edit frame, diners, moods, selected, (first, end))
+  frame.put(left, 0, "Lately", Style { bold: true })
+  for row, diner in diners[first..end] {
+    latest = diner.diary.last_items(max(frame.columns - left, 0))
+    frame.put_row(left, row + 1, latest.map(phase => mark(phase)))
+  }
+
+  legend: List<(Phase, Text)> = [
+    (:thinking, "think"),
+    (:hungry, "wait"),
+    (:backing_off, "back off"),
+    (:eating, "eat"),
+  ]
+  runs = legend.flat_map(((phase, word)) => [
+    mark(phase),
+    Run { text: " {word} ", style: Style { dim: true } },
+  ])
+  frame.put_row(0, end - first + 1, runs)
+}
+
+fn mark(phase: Phase) -> Run {
+  match phase {
+    :thinking => Run { text: "·", style: Mood.thinking.style() }
+    :hungry => Run { text: "─", style: Mood.waiting.style() }
+    :backing_off => Run { text: "~", style: Mood.pausing.style() }
+    :eating => Run { text: "■", style: Mood.eating.style() }
   }
 }

@@ -35,3 +35,8 @@ test "the chart's numbers are those that an onlooker would count" (drawn: AnyTab
     expect shown == [diary.count("et"), longest]
   }
 }
+
+test "the timeline is flat in a deadlock, and busy in a livelock" {
+  (lesson, line) = each(("1", "···──────────"), ("2", "···─~~~─~~~─~"), ("3", "···■■■■■■■■■·"))
+  expect Player(lesson + ".".repeat(13)).sees("Arendt  {line} ")
+}

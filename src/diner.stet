@@ -22,6 +22,18 @@ pub type Activity =
   | pausing(Ticks)
   | eating(Ticks)
 
+pub type Phase = thinking | hungry | backing_off | eating
+
+table phase_of(activity: Activity) -> Phase {
+  :thinking(_)             => :thinking
+  :reaching                => :hungry
+  :yielding or :pausing(_) => :backing_off
+  :eating(_)               => :eating
+}
+
+// This is enough to fill the timeline of a very wide window.
+const diary_size = 200
+
 pub data Diner {
   name: Text,
   manners: Manners = :wait,
@@ -35,6 +47,8 @@ pub data Diner {
   wait: Int = 0,
   longest_wait: Int = 0,
   seen: Sightings = Sightings {},
+  // How they spent their latest ticks, oldest first.
+  diary: List<Phase> = [],
 }
 
 pub spec fn holds_everything(diner: Diner) -> Bool {
@@ -77,6 +91,8 @@ pub fn Diner.newly_seated(self, edit timing: Timing) -> Diner {
 
 // Lets one tick go by.
 pub fn Diner.pass_time(edit self, edit timing: Timing) {
+  if @diary.size == diary_size { _ = @diary.remove(0) }
+  @diary.push(phase_of(@activity))
   if @is_hungry() {
     @wait += 1
     @longest_wait = max(@longest_wait, @wait)

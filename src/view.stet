@@ -27,7 +27,7 @@ pub fn show(edit app: App) {
       (edit frame) => picture.draw(edit frame, diners, moods, app.selected),
     )
     ui.panel("", width: :fill, border_style: Style { dim: true }, () => {
-      ui.canvas((edit frame) => chart.draw_bars(edit frame, diners, moods, app.selected))
+      ui.canvas((edit frame) => chart.draw(edit frame, diners, moods, app.selected))
     })
   })
 
