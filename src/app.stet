@@ -9,7 +9,7 @@ import ./utensil { Kind, Utensil }
 // In ticks a second.
 const speeds = [1, 2, 4, 8, 20, 50]
 
-pub type Dialog = closed | manners | utensils
+pub type Dialog = closed | manners | utensils | help
 
 pub type App {
   // This is none once the user has changed the table, since the lesson's hint may then be wrong.

@@ -1,8 +1,11 @@
 // The boxes that open over the dinner.
 import extra/term_ui as ui
+import extra/tui { Style }
 import ./app { App }
-import ./key_row { key_row }
+import ./key_row { key_row, key_style }
+import ./lessons { Lesson }
 import ./manners { Manners }
+import ./mood { Mood }
 import ./utensil { Utensil }
 
 pub fn show(edit app: App) {
@@ -10,6 +13,7 @@ pub fn show(edit app: App) {
     :closed => {}
     :manners => manners_menu(edit app)
     :utensils => utensil_tray(edit app)
+    :help => help(edit app)
   }
 }
 
@@ -81,4 +85,65 @@ fn handle_tray_keys(edit app: App) {
   if ui.is_pressed(:char(' ')) or ui.is_pressed(:enter) { app.toggle_need(utensil) }
   if ui.is_pressed(:char('e')) { app.set_everyones_need(utensil, is_needed: true) }
   if ui.is_pressed(:char('n')) { app.set_everyones_need(utensil, is_needed: false) }
+}
+
+fn help(edit app: App) {
+  ui.dialog("help", "What am I looking at?", width: :fixed(78), gap: 1, () => {
+    ui.column(() => glossary())
+    ui.column(() => list_lessons())
+    key_row([("esc", "back to dinner")])
+    for lesson in Lesson.all {
+      if ui.is_pressed(:char(lesson.digit())) { app.open(lesson) }
+    }
+
+    close_on_escape(edit app)
+  })
+}
+
+fn glossary() {
+  define("Ψ φ †", Style {}, "Forks, spoons and knives. A held one has its holder's colour.")
+  define("⠒⠒⠒►", Mood.waiting.style(), "Points from a diner to someone that they're waiting for.")
+  define(
+    "Deadlock",
+    Mood.frozen.style(),
+    "A circle of diners, each waiting for the next and unwilling to let go. "
+      + "Only you can end it: teach one of them to back off.",
+  )
+  define(
+    "Livelock",
+    Mood.yielding.style(),
+    "A circle that has backed off three times running, with no rival eating. "
+      + "Try teaching one of them to roll dice.",
+  )
+  define(
+    "Starvation",
+    Mood.starving.style(),
+    "One wait has lasted through three meals for each rival.",
+  )
+  define("Rival", Style {}, "Someone who needs any of the same utensils.")
+  define("Greed", Style {}, "A greedy eater thinks less and eats for longer.")
+  define(
+    "Pace",
+    Style {},
+    "In lockstep, times are exact and the earlier seat wins a tie. "
+      + "At a natural pace, both are left to chance.",
+  )
+}
+
+fn define(term: Str, style: Style, meaning: Str) {
+  ui.row(() => {
+    ui.label(" {term}", style: Style { ..style, bold: true }, width: :fixed(13))
+    ui.text(meaning, width: :fill)
+  })
+}
+
+fn list_lessons() {
+  for pair in Lesson.all.chunks(2) {
+    ui.row(() => {
+      for lesson in pair {
+        ui.label(" {lesson.digit()} ", style: key_style)
+        ui.label(lesson.title, width: :fixed(24))
+      }
+    })
+  }
 }

@@ -55,3 +55,16 @@ test "a fork of one's own thaws the circle" {
   player.press(".".repeat(60))
   expect player.sees("needs Ψ2 Ψ6") and player.app.dinner.diners.all(diner => diner.meals > 0)
 }
+
+test "the help fits a small window, and leads to the lessons" {
+  var player = Player("?")
+  expect player.sees("What am I looking at?") and player.sees("back to dinner")
+  expect Lesson.all.all(lesson => player.sees(lesson.title))
+  player.press("6")
+  expect player.sees("6. Ask the waiter") and not player.sees("back to dinner")
+}
+
+test "the help's cure for a livelock works" {
+  player = Player("2" + ".".repeat(20) + "m{down}\r" + ".".repeat(60))
+  expect not player.sees("LIVELOCK") and player.app.dinner.diners.any(diner => diner.meals > 0)
+}

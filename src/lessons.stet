@@ -32,7 +32,7 @@ pub fn Lesson.hint(self) -> Str {
   }
 }
 
-pub fn Lesson.number(self) -> Int { Int(self) + 1 }
+pub fn Lesson.digit(self) -> Char { Char(u8('1' + Int(self))) }
 
 pub fn Lesson.dinner(self) -> Dinner {
   // Five diners would take hours to deadlock by chance.

@@ -40,6 +40,7 @@ pub fn show(edit app: App) {
     ("g", "greed"),
     ("a", "add"),
     ("x", "remove"),
+    ("?", "help"),
   ])
   key_row([
     ("1-8", "lesson"),
@@ -56,7 +57,7 @@ pub fn show(edit app: App) {
 
 fn handle_keys(edit app: App) {
   for lesson in Lesson.all {
-    if ui.is_pressed(:char(Char(u8('0' + lesson.number())))) { app.open(lesson) }
+    if ui.is_pressed(:char(lesson.digit())) { app.open(lesson) }
   }
 
   if ui.is_pressed(:down) or ui.is_pressed(:right) { app.move_selection(1) }
@@ -77,13 +78,14 @@ fn handle_keys(edit app: App) {
   if ui.is_pressed(:char('-')) { app.slow_down() }
   if ui.is_pressed(:char('p')) { app.switch_pace() }
   if ui.is_pressed(:char('r')) { app.restart() }
+  if ui.is_pressed(:char('?')) { app.dialog = :help }
   if ui.is_pressed(:char('q')) { ui.quit() }
 }
 
 fn header(app: App) {
   bar = Style { color: :numbered(230), background: picture.wood }
   speed = if app.is_paused { "paused" } else { "{app.ticks_a_second()}/s" }
-  title = app.lesson.map(lesson => "{lesson.number()}. {lesson.title}") else "Your own table"
+  title = app.lesson.map(lesson => "{lesson.digit()}. {lesson.title}") else "Your own table"
   hint =
     app.lesson?.hint() else "Changes take effect at once. Press r to see this table from the start."
   ui.row(style: bar, () => {

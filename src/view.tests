@@ -41,3 +41,27 @@ test "the last diner can't be removed, and eats in peace" {
   player = Player("...xxxxxxx" + ".".repeat(10))
   expect player.app.dinner.diners.size == 1 and player.sees("1 meal so far")
 }
+
+type Extent = Int where 0 <= it <= 100
+
+test "any keys, in a window of any size, leave a sensible dinner" (
+  choices: List<u8>,
+  columns: Extent,
+  rows: Extent,
+) {
+  var player = Player("", (columns, rows / 2))
+  for choice in choices.first_items(40) {
+    events = player.session.active_events().filter(event => event is not :key(:char('q'), _))
+    player.session.send_event(events[choice % events.size])
+    player.session.advance(1s)
+    player.look()
+
+    diners = player.app.dinner.diners
+    held = diners.flat_map(diner => diner.held.map(utensil => utensil.number))
+    expect Set.of(held).size == held.size
+    for diner in diners {
+      expect Set.of(diner.needs).size == diner.needs.size
+      expect diner.held.all(utensil => diner.needs.has(utensil))
+    }
+  }
+}
