@@ -29,7 +29,7 @@ pub fn Stroke.head(self) -> Text {
 pub fn between(plan: FloorPlan, from: Size, to: Size) -> List<Stroke> {
   (start, end) = (plan.seat(from), plan.seat(to))
   chord = end.minus(start)
-  bow = start.toward(end, 0.5).plus(Point { x: -chord.y, y: chord.x }.times(0.36))
+  bow = start.toward(end, 0.5).plus(Point { x: -chord.y, y: chord.x }.times(plan.bow()))
   (a, b, c) = (plan.on_screen(start), plan.on_screen(bow), plan.on_screen(end))
 
   // The steps are short enough that no dot is skipped.

@@ -107,7 +107,7 @@ fn glossary() {
     "Deadlock",
     Mood.frozen.style(),
     "A circle of diners, each waiting for the next and unwilling to let go. "
-      + "Only you can end it: teach one of them to back off.",
+      + "To end it, teach one of them to back off.",
   )
   define(
     "Livelock",

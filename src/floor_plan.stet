@@ -54,6 +54,7 @@ fn lay_out(columns: Size, rows: Size, seat_count: Size, detail: Detail) -> Floor
 }
 
 fn FloorPlan.has_elbow_room(self) -> Bool {
+  if @seat_count == 1 { return true }
   for seat in 0..@seat_count {
     gap = @on_screen(@seat(seat)).minus(@on_screen(@seat(seat + 1)))
     if gap.x.abs() < F64(@detail.columns + 2) and gap.y.abs() < F64(@detail.rows + 1) {
@@ -69,6 +70,10 @@ pub fn FloorPlan.seat(self, seat: Int) -> Point {
   angle = tau * F64(seat) / F64(@seat_count)
   Point { x: -angle.sin(), y: -angle.cos() }
 }
+
+// Returns how far an arrow bows, for its length. One between neighbours follows the ring of seats,
+// and so stays in the picture.
+pub fn FloorPlan.bow(self) -> F64 { (pi / F64(2 * max(@seat_count, 4))).tan() }
 
 // Returns a position in cells, with the fractions kept.
 pub fn FloorPlan.on_screen(self, point: Point) -> Point {
@@ -96,7 +101,7 @@ fn whole(coordinate: F64) -> Int {
 }
 
 test "a crowd gets shorter labels, unless the window grows too" {
-  expect FloorPlan(44, 16, 5).detail is :full
+  expect FloorPlan(44, 16, each(1, 2, 5)).detail is :full
   expect FloorPlan(44, 16, 12).detail is :initial
   expect FloorPlan(100, 44, 12).detail is :full
 }

@@ -1,5 +1,5 @@
 import ./dinner { Dinner }
-import ./helpers { run }
+import ./helpers { in_lockstep, ring, run }
 import ./lessons { Lesson }
 import ./verdict { Verdict }
 
@@ -43,13 +43,17 @@ fn places_of(frame: Frame, word: Str) -> List<Cell> {
   places
 }
 
+fn arrowheads(frame: Frame) -> List<Cell> {
+  "►◢▼◣◄◤▲◥".char_list().flat_map(head => places_of(frame, "{head}"))
+}
+
 test "there's an arrowhead beside each diner who's waited for, and no others" {
   var dinner = each(Lesson.all).dinner()
   for _ in 0..60 {
     dinner.tick()
     frame = picture_of(dinner)
     names = dinner.diners.map(diner => places_of(frame, diner.name)[0])
-    heads = "►◢▼◣◄◤▲◥".char_list().flat_map(head => places_of(frame, "{head}"))
+    heads = arrowheads(frame)
     pointed_at = heads.filter_map(((column, row)) => {
       names.find_min_by(((x, y)) => (x - column).abs() + 2 * (y + 1 - row).abs())
     })
@@ -67,4 +71,11 @@ test "the frozen circle's arrows go counterclockwise" {
   expect places_of(frame, "◄") is [(_, top)]
     and places_of(frame, "►") is [(_, bottom)]
     and top < bottom
+}
+
+test "a small window shows every arrow of a circle of up to twenty" {
+  size = each(2..=20)
+  var dinner = in_lockstep(ring(size, each(:wait, :reversed)))
+  run(edit dinner, 3)
+  expect arrowheads(picture_of(dinner)).size == size
 }
