@@ -34,6 +34,15 @@ fn main() {
   wait_for(terminal, edit screen, "LIVELOCK")
   terminal.add("+3".bytes)
   wait_for(terminal, edit screen, "STARVATION")
+
+  // A banquet of 300 freezes too, and thaws once everyone asks the waiter.
+  terminal.add("1{"a".repeat(295)}r".bytes)
+  wait_for(terminal, edit screen, "296/300")
+  wait_for(terminal, edit screen, "DEADLOCK  Arendt → Foot")
+  terminal.add("m{"\x1b[B".repeat(6)}e".bytes)
+  wait_for(terminal, edit screen, "asks waiter · normal eater")
+  wait_for(terminal, edit screen, "DINING")
+
   terminal.add("q".bytes)
 
   // Read to the end, since it can't end while the terminal's buffer is full.
