@@ -12,3 +12,25 @@
 4. Every such circle is announced, and busy courtesy is never mistaken for one.
 5. An arrow points from a diner to someone who's really in their way.
 6. The chart shows each diner's true meals and longest wait, including a wait that hasn't ended.
+
+## Other rules
+
+- In each tick, everything that's put down is put down before anything is picked up. A diner picks
+  up one utensil in a tick, unless they take all or none, or ask the waiter.
+- A wait is measured in ticks, from getting hungry to the first bite, and includes backing off.
+- The waiter lets someone go out of turn if they need nothing that an earlier customer does, and has
+  no say over diners with other manners.
+- A stubborn diner can be part of a livelock, if polite ones keep snatching what they want.
+- Someone who's stuck behind a circle isn't named as part of it. Someone who's in one isn't also
+  called starving.
+- A diner whose manners or needs change puts everything down. A meal that this cuts short doesn't
+  count. After such a change, or when someone comes or goes, a livelock has to show itself again.
+- A newcomer sits on the selected diner's right, and copies their manners and appetite. They share a
+  fork with each neighbour, and need any spoon or knife that everyone else needs.
+- When a diner leaves, their neighbours close the gap and share a fork. The last diner can't leave.
+- A new need goes on the right of a diner's others. Someone who needs nothing eats without waiting,
+  and a utensil that nobody needs is cleared away.
+- There's no limit on diners or utensils. In a crowd, labels shrink to initials, the chart scrolls,
+  and utensils and arrows that have no room are left out of the picture.
+- A lesson always starts with the same dice. A restart keeps rolling them, and clears the chart.
+- Opening a lesson replaces the table, and nothing is saved.

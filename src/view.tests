@@ -65,3 +65,15 @@ test "any keys, in a window of any size, leave a sensible dinner" (
     }
   }
 }
+
+test "the README's first experiment" {
+  var player = Player("")
+  player.watch_for(1s)
+  expect player.sees("DEADLOCK")
+  player.press("m{down.repeat(3)}\r")
+  player.watch_for(3s)
+  expect player.sees("DINING") and player.sees("1 meal so far")
+  player.press("mer")
+  player.watch_for(4s)
+  expect player.sees("LIVELOCK")
+}
