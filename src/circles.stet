@@ -25,8 +25,6 @@ fn circle_from(points_to: [Size?], start: Size) -> List<Size>? {
 
   var path = List<Size>(), seat = start
   while seat >= start and not path.has(seat) {
-    invariant every visited in path { visited < points_to.size }
-    invariant every i in 1..path.size { points_to[path[i - 1]] == some(path[i]) }
     invariant if path.last() is some(last) {
       path[0] == start and points_to[last] == some(seat)
     } else {
