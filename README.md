@@ -37,8 +37,8 @@ These hold at any table, with any manners, and through any change made during di
   they need and the next one holds, with manners that never let go. Until the table is changed or
   restarted, that circle stays, and nobody in it eats.
 - A circle that's reported as a livelock is never a deadlock.
-- Anyone that a diner is said to wait for holds something they need, or has been asking the waiter
-  for it at least as long.
+- Anyone that a diner is said to wait for holds something they need, or is asking the waiter for
+  it too and has been hungry at least as long.
 
 ## What's only tested
 
