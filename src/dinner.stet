@@ -49,36 +49,56 @@ pub fn Dinner.new(guests: [Diner], take timing: Timing) -> Dinner {
 
 // Everything that's put down in a tick is put down before anything is picked up.
 pub fn Dinner.tick(edit self) {
-  claim @diners.size == old @diners.size
-
-  // A meal is counted just when its last bite ends, and the diner held everything for it.
-  claim every seat, before in old @diners {
-    if before.activity is :eating(1) {
-      @diners[seat].meals == before.meals + 1 and holds_everything(before)
-    } else {
-      @diners[seat].meals == before.meals
-    }
-  }
+  claim counts_meals(old @diners, @diners)
 
   // **A deadlock is for ever.** The circle is still there afterward, so nobody in it is eating.
-  claim every circle: List<Size> {
-    if is_deadlock(old @diners, circle) { is_deadlock(@diners, circle) }
-  }
+  claim keeps_deadlocks(old @diners, @diners)
 
   @ticks += 1
-  for edit diner in @diners { diner.pass_time(edit @timing) }
-  for seat in @timing.turn_order(@diners.size) {
-    invariant every circle: List<Size> {
-      if is_deadlock(old @diners, circle) { is_deadlock(@diners, circle) }
+  @pass_time()
+  @take_turns()
+  @watch()
+}
+
+// A meal is counted just when its last bite ends, and the diner held everything for it.
+spec fn counts_meals(before: [Diner], after: [Diner]) -> Bool {
+  after.size == before.size and every seat, diner in before {
+    if diner.activity is :eating(1) {
+      after[seat].meals == diner.meals + 1 and holds_everything(diner)
+    } else {
+      after[seat].meals == diner.meals
     }
+  }
+}
+
+spec fn keeps_deadlocks(before: [Diner], after: [Diner]) -> Bool {
+  every circle: List<Size> {
+    if is_deadlock(before, circle) { is_deadlock(after, circle) }
+  }
+}
+
+fn Dinner.pass_time(edit self) {
+  claim keeps_deadlocks(old @diners, @diners)
+  claim counts_meals(old @diners, @diners)
+
+  for edit diner in @diners { diner.pass_time(edit @timing) }
+}
+
+fn Dinner.take_turns(edit self) {
+  claim keeps_deadlocks(old @diners, @diners), have_same_meals(@diners, old @diners)
+
+  for seat in @timing.turn_order(@diners.size) {
+    invariant keeps_deadlocks(old @diners, @diners)
 
     if @diners[seat].activity is :reaching { @reach(seat) }
   }
+}
+
+fn Dinner.watch(edit self) {
+  claim keeps_deadlocks(old @diners, @diners), have_same_meals(@diners, old @diners)
 
   for seat in 0..@diners.size {
-    invariant every circle: List<Size> {
-      if is_deadlock(old @diners, circle) { is_deadlock(@diners, circle) }
-    }
+    invariant keeps_deadlocks(old @diners, @diners)
 
     @diners[seat].seen = verdict.watch(@diners, seat)
   }
