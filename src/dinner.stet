@@ -88,8 +88,6 @@ fn Dinner.take_turns(edit self) {
   claim keeps_deadlocks(old @diners, @diners), have_same_meals(@diners, old @diners)
 
   for seat in @timing.turn_order(@diners.size) {
-    invariant keeps_deadlocks(old @diners, @diners)
-
     if @diners[seat].activity is :reaching { @reach(seat) }
   }
 }
@@ -97,11 +95,7 @@ fn Dinner.take_turns(edit self) {
 fn Dinner.watch(edit self) {
   claim keeps_deadlocks(old @diners, @diners), have_same_meals(@diners, old @diners)
 
-  for seat in 0..@diners.size {
-    invariant keeps_deadlocks(old @diners, @diners)
-
-    @diners[seat].seen = verdict.watch(@diners, seat)
-  }
+  for seat in 0..@diners.size { @diners[seat].seen = verdict.watch(@diners, seat) }
 }
 
 fn Dinner.reach(edit self, seat: Size) {
