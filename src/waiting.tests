@@ -1,5 +1,7 @@
+import ./evening { AnyEvening }
 import ./helpers { AnyTable, guest, in_lockstep, ring, run }
 import ./manners { Manners }
+import ./utensil { Utensil }
 
 test "five diners who each keep their left fork form one circle" {
   var dinner = in_lockstep(ring(5, :wait))
@@ -90,4 +92,51 @@ test "whoever spends a whole tick reaching in vain has an arrow" (drawn: AnyTabl
       }
     }
   }
+}
+
+test "every circle is announced, and just once, however the table changes" (evening: AnyEvening) {
+  evening.play((_, _, diners) => {
+    announced = deadlocks(diners).flat_map(circle => circle)
+    expect announced.sorted() == seats_in_circles(diners)
+  })
+}
+
+// The model's idea of whom a diner waits for.
+fn expected_arrows(diners: [Diner], seat: Size) -> List<Size> {
+  diner = diners[seat]
+  if diner.activity is :thinking(_) | :pausing(_) | :eating(_) { return [] }
+  taken = diner.held.size
+  if taken == diner.needs.size { return [] }
+  wanted: List<Utensil> = match diner.manners {
+    :wait | :back_off | :random_back_off => [diner.needs[taken]]
+    :reversed => [diner.needs.reversed()[taken]]
+    :ordered => [diner.needs.sorted_by(utensil => utensil.number)[taken]]
+    :all_or_none | :waiter => diner.needs
+  }
+
+  seats: List<Size> = List.filled_by(diners.size, other => other)
+  customers =
+    seats.filter(other => diners[other].manners is :waiter and diners[other].activity is :reaching)
+  line = customers.sorted_by(other => -diners[other].wait)
+  ahead = line[..line.find(seat) else 0]
+  seats.filter(other => wanted.any(utensil => {
+    diners[other].held.has(utensil) or (ahead.has(other) and diners[other].needs.has(utensil))
+  }))
+}
+
+test "the arrows are the model's, however the table changes" (evening: AnyEvening) {
+  evening.play((_, _, diners) => {
+    for seat in 0..diners.size {
+      expect blockers(diners, seat) == expected_arrows(diners, seat)
+    }
+  })
+}
+
+test "a circle is still announced, by its new seats, when someone outside it comes or goes" {
+  var dinner = in_lockstep([guest([3]), guest([1, 2]), guest([2, 1])])
+  run(edit dinner, 3)
+  dinner.welcome(2, guest([1]))
+  expect deadlocks(dinner.diners) == [[1, 3]] and blockers(dinner.diners, 1) == [3]
+  dinner.dismiss(0)
+  expect deadlocks(dinner.diners) == [[0, 2]] and blockers(dinner.diners, 0) == [2]
 }
