@@ -1,5 +1,7 @@
+import ./evening { AnyEvening }
 import ./helpers { AnyTable }
-import ./player { Player }
+import ./onlooker { Onlooker }
+import ./player { Player, down, escape, up }
 
 test "the chart shows who goes without" {
   player = Player("3" + ".".repeat(80))
@@ -34,6 +36,55 @@ test "the chart's numbers are those that an onlooker would count" (drawn: AnyTab
     shown = text.lines()[seat + 1].words().filter_map(word => word.to_int())
     expect shown == [diary.count("et"), longest]
   }
+}
+
+// Returns the numbers that the chart shows beside a name.
+fn numbers_beside(screen: Str, name: Str) -> List<Int> {
+  for line in screen.lines() {
+    // On the whole screen, the chart is inside a border.
+    row = line.cut_text("│").1 else line
+    if row.trim_start().starts_with("{name} ") {
+      return row.words().filter_map(word => word.to_int())
+    }
+  }
+
+  []
+}
+
+test "the chart agrees with an onlooker, however the table changes" (evening: AnyEvening) {
+  var onlooker = Onlooker()
+  evening.play((before, step, diners) => {
+    onlooker.watch(before, step, diners)
+    var frame = Frame.new((30, diners.size + 1))
+    draw_bars(edit frame, diners, List.filled(diners.size, Mood.thinking), 0)
+    text = frame.text()
+    for diner in diners {
+      record = onlooker.record_of(diner)
+      expect numbers_beside(text, diner.name) == [record.meals, record.waits.max() else 0]
+    }
+  })
+}
+
+test "a longest wait survives a change of company, manners or needs" {
+  // Erasmus has waited for 77 ticks, and is selected.
+  var player = Player("3" + ".".repeat(80) + up)
+  player.press(each("a", "{down}a", "{down.repeat(2)}x", "m{down}\r", "m{down}e", "uk", "g"))
+  player.press(escape)
+  expect player.sees("Your own table")
+  expect numbers_beside(player.frame.text(), "Erasmus") == [0, 77]
+  expect numbers_beside(player.frame.text(), "Cicero").first() == 6
+}
+
+test "a newcomer inherits no wait, from their neighbour or from a namesake who left" {
+  (keys, newcomer) = each(("a", "Foot"), ("xa", "Erasmus"))
+  player = Player("3" + ".".repeat(80) + up + keys)
+  expect numbers_beside(player.frame.text(), newcomer) == [0, 0]
+}
+
+test "a lesson in manners doesn't split a wait in two" {
+  // Arendt waits for 10 ticks, and then for 10 more behind the rest of the circle.
+  player = Player(".".repeat(13) + "m{down.repeat(5)}\r" + ".".repeat(10))
+  expect numbers_beside(player.frame.text(), "Arendt") == [0, 20]
 }
 
 test "the timeline is flat in a deadlock, and busy in a livelock" {

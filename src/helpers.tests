@@ -34,11 +34,12 @@ pub data AnyTable { guests: AnyGuests, pace: Pace, seed: u64 }
 
 // If `everyone` is given, they all have those manners.
 pub fn AnyTable.dinner(self, everyone: Manners? = none) -> Dinner {
-  guests = @guests.map(drawn => {
+  var guests = @guests.map(drawn => {
     var forks = List<Int>()
     for number in drawn.forks { forks.push_unique(number) }
     guest(forks, everyone else drawn.manners, drawn.appetite)
   })
 
+  for seat, edit seated in guests { seated.name = "Guest{seat}" }
   Dinner(guests, Timing(@pace, @seed))
 }
