@@ -1,5 +1,5 @@
 import ./helpers { guest, in_lockstep, run }
-import ./player { Player, down }
+import ./player { Player, down, escape }
 
 test "each kind of trouble is announced by its own name, and no other" {
   circle = "Arendt → Bacon → Cicero → Diotima → Erasmus → Arendt"
@@ -21,6 +21,56 @@ test "one kind of trouble doesn't hide another" {
   run(edit dinner, 20)
   shown = notices(dinner.diners, Verdict(dinner.diners))
   expect shown.map(notice => notice.title) == ["DEADLOCK", "LIVELOCK"]
+}
+
+test "the banner names every frozen circle" {
+  var guests = [guest([1, 2]), guest([3, 4]), guest([2, 1]), guest([4, 3])]
+  for seat, name in ["Foot", "Kant", "Mill", "Vico"] { guests[seat].name = name }
+  var dinner = in_lockstep(guests)
+  run(edit dinner, 3)
+  expect notices(dinner.diners, Verdict(dinner.diners)) is [only]
+    and only.who == "Foot → Mill → Foot, and Kant → Vico → Kant"
+}
+
+test "the livelock banner goes at once if someone comes, goes, or gets other manners or needs" {
+  // The dance has four steps, and the change may come at any of them.
+  var player = Player("2" + ".".repeat(each(20..24)) + down.repeat(each(0, 4)))
+  expect player.sees("LIVELOCK")
+  player.press(each("a", "x", "m{down}\r", "m{down}e", "u ", "uk"))
+  player.press(escape)
+  expect player.sees("DINING") and not player.sees("LIVELOCK")
+}
+
+test "the livelock banner stays through a change that leaves manners and needs as they were" {
+  var player = Player("2" + ".".repeat(20))
+  player.press(each("g", "p", "m\r", "me"))
+  expect player.sees("LIVELOCK  Arendt → Bacon → Cicero → Diotima → Erasmus → Arendt")
+}
+
+test "a livelock that a change didn't cure is announced again after three more retreats" {
+  // Everyone is about to try again, and Arendt's new knife comes after both forks.
+  var player = Player("2" + ".".repeat(22) + "uk")
+  player.press(escape)
+  player.press(".".repeat(9))
+  expect not player.sees("LIVELOCK")
+  player.press(".")
+  expect player.sees("LIVELOCK  Arendt → Bacon → Cicero → Diotima → Erasmus → Arendt")
+}
+
+test "a livelock comes back under the right names after the seats have shifted" {
+  var dinner = in_lockstep([
+    guest([3]),
+    Diner { ..guest([1, 2], :back_off), name: "Kant" },
+    Diner { ..guest([2, 1], :back_off), name: "Mill" },
+  ])
+
+  run(edit dinner, 20)
+  if each(true, false) { dinner.welcome(0, guest([4])) } else { dinner.dismiss(0) }
+  expect Verdict(dinner.diners).livelocks.is_empty()
+  run(edit dinner, 12)
+  expect notices(dinner.diners, Verdict(dinner.diners)) is [only]
+    and only.title == "LIVELOCK"
+    and only.who == "Kant → Mill → Kant"
 }
 
 test "the selected diner is described" {

@@ -1,5 +1,7 @@
+import ./evening { AnyEvening }
 import ./helpers { AnyTable, all_is_well, guest, in_lockstep, ring, run }
 import ./manners { Manners }
+import ./utensil { Utensil }
 
 test "a frozen circle is a deadlock and nothing else" {
   var dinner = in_lockstep(ring(5, :wait))
@@ -89,4 +91,38 @@ test "a long famine always has a name, and only the hungry are named" (
       expect not in_circles.is_empty()
     }
   }
+}
+
+test "only the hungry are named, each just once, however the table changes" (evening: AnyEvening) {
+  evening.play((_, _, diners) => {
+    verdict = Verdict(diners)
+    in_circles = (verdict.deadlocks + verdict.livelocks).flat_map(circle => circle)
+    named = in_circles + verdict.starving
+    expect named.all(seat => diners[seat].is_hungry()) and Set.of(named).size == named.size
+  })
+}
+
+fn company(diners: [Diner]) -> List<(Text, Manners, List<Utensil>)> {
+  diners.map(diner => (copy diner.name, diner.manners, copy diner.needs))
+}
+
+test "each polite diner in a livelock has backed off three times at this very table" (
+  evening: AnyEvening,
+) {
+  // By name, since the table last changed, and since they or a rival last ate.
+  var retreats = Map<Text, Int>()
+  evening.play((before, step, diners) => {
+    if company(diners) != company(before) or step is :change(:restart) { retreats.clear() }
+    eaten_with = diners.filter(diner => diner.is_eating()).flat_map(diner => diner.needs)
+    for diner in diners {
+      if step is :tick and diner.activity is :yielding { retreats.increment(diner.name) }
+      if diner.needs.any(utensil => eaten_with.has(utensil)) { retreats[diner.name] = 0 }
+    }
+
+    for circle in Verdict(diners).livelocks {
+      polite = circle.filter(seat => diners[seat].manners is :back_off | :random_back_off)
+      expect not polite.is_empty()
+      expect polite.all(seat => (retreats.get(diners[seat].name) else 0) >= 3)
+    }
+  })
 }
