@@ -25,6 +25,8 @@
   called starving.
 - A diner whose manners or needs change puts everything down. A meal that this cuts short doesn't
   count. After such a change, or when someone comes or goes, a livelock has to show itself again.
+- When a diner loses a rival, because someone leaves or needs change, their starvation is counted
+  afresh. A rival's meal counts toward it on reaching its last bite, even if it's then cut short.
 - A newcomer sits on the selected diner's right, and copies their manners and appetite. They share a
   fork with each neighbour, and need any spoon or knife that everyone else needs.
 - When a diner leaves, their neighbours close the gap and share a fork. The last diner can't leave.

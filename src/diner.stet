@@ -74,9 +74,11 @@ pub fn Diner.next_utensil(self) -> Utensil? {
   }
 }
 
-pub fn Diner.shares_with(self, other: Diner) -> Bool {
-  @needs.any(utensil => other.needs.has(utensil))
+pub fn Diner.needs_any_of(self, utensils: [Utensil]) -> Bool {
+  @needs.any(utensil => utensils.has(utensil))
 }
+
+pub fn Diner.shares_with(self, other: Diner) -> Bool { @needs_any_of(other.needs) }
 
 // Returns the same person, with empty hands and nothing on their record.
 pub fn Diner.newly_seated(self, edit timing: Timing) -> Diner {

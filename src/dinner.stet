@@ -161,6 +161,7 @@ pub fn Dinner.set_needs(edit self, seat: Size, take needs: List<Utensil>) {
   claim have_same_meals(@diners, old @diners)
 
   if @diners[seat].needs == needs { return }
+  @end_rivalries(seat, needs)
   @diners[seat].start_over()
   @diners[seat].needs = needs
   @forget_courtesies()
@@ -179,6 +180,7 @@ pub fn Dinner.dismiss(edit self, seat: Size) {
   claim have_same_meals(@diners[..seat], (old @diners)[..seat])
   claim have_same_meals(@diners[seat..], (old @diners)[seat + 1..])
 
+  @end_rivalries(seat, new_needs: [])
   _ = @diners.remove(seat)
   @forget_courtesies()
 }
@@ -186,4 +188,17 @@ pub fn Dinner.dismiss(edit self, seat: Size) {
 // A livelock has to show itself again after a change that may have cured it.
 fn Dinner.forget_courtesies(edit self) {
   for edit diner in @diners { diner.seen.forget_courtesies() }
+}
+
+// Starvation is counted afresh for anyone who's about to lose a rival. Otherwise that rival's meals
+// would be held against the smaller allowance of those who are left.
+fn Dinner.end_rivalries(edit self, seat: Size, new_needs: [Utensil]) {
+  for other in 0..@diners.size {
+    if other != seat
+        and @diners[other].shares_with(@diners[seat])
+        and not @diners[other].needs_any_of(new_needs) {
+      @diners[other].seen.rival_meals = 0
+      @diners[seat].seen.rival_meals = 0
+    }
+  }
 }

@@ -65,22 +65,21 @@ pub fn add_diner(edit dinner: Dinner, after: Size) {
 // Returns what a newcomer needs: a fork on each side, and any spoon or knife that everyone shares.
 fn lay_place(edit dinner: Dinner, left: Size) -> List<Utensil> {
   right = (left + 1) % dinner.diners.size
-  left_fork = fork_between(dinner.diners[left], dinner.diners[right])
-    else share_a_fork(edit dinner, left, right)
+  shared = fork_between(dinner.diners[left], dinner.diners[right])
+  left_fork = shared else new_utensil(:fork, utensils(dinner.diners))
+  set_need(edit dinner, left, left_fork, is_needed: true)
   right_fork = new_utensil(:fork, utensils(dinner.diners))
-  exchange(edit dinner, right, left_fork, right_fork)
+  if shared is none {
+    dinner.set_needs(right, [right_fork] + dinner.diners[right].needs)
+  } else {
+    exchange(edit dinner, right, left_fork, right_fork)
+  }
+
   communal = dinner.diners[left].needs.filter(utensil => {
     utensil.kind is not :fork and dinner.diners.all(diner => diner.needs.has(utensil))
   })
 
   [left_fork, right_fork] + communal
-}
-
-fn share_a_fork(edit dinner: Dinner, left: Size, right: Size) -> Utensil {
-  shared = new_utensil(:fork, utensils(dinner.diners))
-  dinner.set_needs(left, dinner.diners[left].needs + [shared])
-  dinner.set_needs(right, [shared] + dinner.diners[right].needs)
-  shared
 }
 
 // The neighbours close the gap, and share the fork that was on the leaver's left.

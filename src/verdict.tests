@@ -1,7 +1,9 @@
 import ./evening { AnyEvening }
 import ./helpers { AnyTable, all_is_well, guest, in_lockstep, ring, run }
 import ./manners { Manners }
-import ./utensil { Utensil }
+import ./onlooker { Onlooker, rivals_of }
+import ./seating
+import ./utensil { Utensil, fork }
 
 test "a frozen circle is a deadlock and nothing else" {
   var dinner = in_lockstep(ring(5, :wait))
@@ -125,4 +127,77 @@ test "each polite diner in a livelock has backed off three times at this very ta
       expect polite.all(seat => (retreats.get(diners[seat].name) else 0) >= 3)
     }
   })
+}
+
+// This is what the help page says that starvation means.
+test "a starving diner has waited through three meals for each of their present rivals" (
+  evening: AnyEvening,
+) {
+  var onlooker = Onlooker()
+  evening.play((before, step, diners) => {
+    onlooker.watch(before, step, diners)
+    for seat in Verdict(diners).starving {
+      rivals = rivals_of(diners, diners[seat]).map(rival => copy rival.name)
+      meals = onlooker.record_of(diners[seat]).overtaken_by.count(name => rivals.has(name))
+      expect meals >= 3 * rivals.size > 0
+    }
+  })
+}
+
+test "someone whose only rival goes isn't starving" {
+  var dinner = in_lockstep([guest([1]), guest([1])])
+  run(edit dinner, 7)
+  expect dinner.diners[0].is_on_last_bite()
+  match each(0..4) {
+    0 => dinner.dismiss(0)
+    1 => dinner.set_needs(0, [fork(2)])
+    2 => dinner.set_needs(1, [fork(2)])
+    else => dinner.set_needs(1, [])
+  }
+
+  expect Verdict(dinner.diners) == all_is_well
+}
+
+test "the last in a fair line doesn't starve because those who have eaten go" {
+  var dinner = in_lockstep(List.filled(5, guest([1], :waiter)))
+  run(edit dinner, 19)
+  expect dinner.diners.map(diner => diner.meals) == [1, 1, 1, 0, 0]
+  for _ in 0..3 { dinner.dismiss(0) }
+  expect Verdict(dinner.diners) == all_is_well
+}
+
+test "starvation is announced just when an onlooker would" (evening: AnyEvening) {
+  var onlooker = Onlooker()
+  evening.play((before, step, diners) => {
+    onlooker.watch(before, step, diners)
+    verdict = Verdict(diners)
+    in_circles = (verdict.deadlocks + verdict.livelocks).flat_map(circle => circle)
+    for seat, diner in diners {
+      record = onlooker.record_of(diner)
+      is_overdue =
+        record.overtaken_by.size - record.forgiven >= 3 * rivals_of(diners, diner).size > 0
+      expect verdict.starving.has(seat) == (is_overdue and not in_circles.has(seat))
+    }
+  })
+}
+
+test "someone goes on starving through a change that takes away none of their rivals" {
+  var dinner = in_lockstep([
+    guest([1], :wait, :greedy),
+    guest([2, 3], :wait, :greedy),
+    guest([1, 2], :all_or_none),
+    guest([4]),
+  ])
+
+  // This is long enough for nine meals, which is the allowance once a third rival has come.
+  run(edit dinner, 60)
+  match each(0..5) {
+    0 => seating.remove_diner(edit dinner, 3)
+    1 => seating.add_diner(edit dinner, after: 2)
+    2 => dinner.set_needs(1, [fork(2)])
+    3 => dinner.set_needs(2, [fork(1), fork(3)])
+    else => dinner.teach(2, :waiter)
+  }
+
+  expect Verdict(dinner.diners) == Verdict { ..all_is_well, starving: [2] }
 }
