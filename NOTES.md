@@ -34,5 +34,6 @@
   and a utensil that nobody needs is cleared away.
 - There's no limit on diners or utensils. In a crowd, labels shrink to initials, the chart scrolls,
   and utensils and arrows that have no room are left out of the picture.
+- An arrow has the colour of the diner who waits. A utensil may cover some of it, but not its head.
 - A lesson always starts with the same dice. A restart keeps rolling them, and clears the chart.
 - Opening a lesson replaces the table, and nothing is saved.
