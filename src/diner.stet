@@ -131,6 +131,16 @@ pub fn Diner.start_over(edit self) {
   if @activity is not :thinking(_) { @activity = :reaching }
 }
 
+pub spec fn has_single_holders(diners: [Diner]) -> Bool {
+  every a in 0..diners.size {
+    every b in 0..diners.size {
+      every utensil: Utensil {
+        a == b or not (diners[a].held.has(utensil) and diners[b].held.has(utensil))
+      }
+    }
+  }
+}
+
 // Returns the seat of whoever holds the utensil.
 pub fn holder(diners: [Diner], utensil: Utensil) -> Size? {
   diners.find_where(diner => diner.held.has(utensil))

@@ -1,6 +1,6 @@
 // A dinner in progress. Only this module can change who holds what, or count a meal.
 import ./manners { Manners }
-import ./diner { Appetite, Diner, holder, holds_everything, is_served_before }
+import ./diner { Appetite, Diner, has_single_holders, holder, holds_everything, is_served_before }
 import ./timing { Timing }
 import ./utensil { Utensil }
 import ./verdict
@@ -15,16 +15,6 @@ pub type Dinner {
   claim has_single_holders(@diners)
   // **Honest meals.** Whoever is eating holds everything that they need.
   claim eaters_are_equipped(@diners)
-
-spec fn has_single_holders(diners: [Diner]) -> Bool {
-  every a in 0..diners.size {
-    every b in 0..diners.size {
-      every utensil: Utensil {
-        a == b or not (diners[a].held.has(utensil) and diners[b].held.has(utensil))
-      }
-    }
-  }
-}
 
 spec fn eaters_are_equipped(diners: [Diner]) -> Bool {
   every diner in diners {

@@ -1,7 +1,7 @@
 // Tells the three ways of going hungry apart: deadlock, livelock and starvation.
 import ./circles
-import ./diner { Diner, holder }
-import ./waiting { deadlocks, is_deadlock, stuck_on }
+import ./diner { Diner, has_single_holders, holder }
+import ./waiting { deadlocks, has_every_deadlock, is_deadlock, stuck_on }
 
 // A deadlock can be seen in one glance, but the other two have to go on for this many rounds.
 const patience = 3
@@ -48,6 +48,7 @@ pub data Verdict { deadlocks: List<List<Size>>, livelocks: List<List<Size>>, sta
 
 pub fn Verdict.new(diners: [Diner]) -> Verdict {
   claim every circle in result.deadlocks { is_deadlock(diners, circle) }
+  claim if has_single_holders(diners) { has_every_deadlock(diners, result.deadlocks) }
 
   // **Courtesy isn't a deadlock.** Nor is a frozen circle ever passed off as courtesy.
   claim every circle in result.livelocks { not is_deadlock(diners, circle) }

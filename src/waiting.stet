@@ -1,6 +1,6 @@
 // Who waits for whom, and when that's a deadlock.
-import ./circles
-import ./diner { Diner, holder, is_served_before }
+import ./circles { have_same_seats }
+import ./diner { Diner, has_single_holders, holder, is_served_before }
 
 // Returns the seats of those who are in this diner's way, which is where their arrows point.
 // Someone who's pausing isn't trying to get anything, so they wait for nobody.
@@ -55,10 +55,22 @@ pub spec fn is_deadlock(diners: [Diner], circle: [Size]) -> Bool {
     and is_stuck_on(diners[circle[circle.size - 1]], diners[circle[0]])
 }
 
+// Each frozen circle is in the list, though it may start from another of its seats there.
+pub spec fn has_every_deadlock(diners: [Diner], found: [List<Size>]) -> Bool {
+  every circle: List<Size> {
+    if is_deadlock(diners, circle) and circle.all_distinct(seat => seat) {
+      any listed in found { have_same_seats(listed, circle) }
+    }
+  }
+}
+
 // Returns the seats of each frozen circle, in the order that they wait for each other.
 pub fn deadlocks(diners: [Diner]) -> List<List<Size>> {
   // **Real deadlock.**
   claim every circle in result { is_deadlock(diners, circle) }
+
+  // **No deadlock is missed.** Every Dinner has single holders.
+  claim if has_single_holders(diners) { has_every_deadlock(diners, result) }
 
   circles.find(diners.map(diner => stuck_on(diners, diner)))
 }
@@ -66,6 +78,9 @@ pub fn deadlocks(diners: [Diner]) -> List<List<Size>> {
 // Returns the seat of whoever a stubborn diner is waiting for.
 pub fn stuck_on(diners: [Diner], diner: Diner) -> Size? {
   claim if result is some(seat) { seat < diners.size and is_stuck_on(diner, diners[seat]) }
+  claim every seat, other in diners {
+    if has_single_holders(diners) and is_stuck_on(diner, other) { result == some(seat) }
+  }
 
   if diner.activity is not :reaching or not diner.manners.is_stubborn { return none }
   holder(diners, try diner.next_utensil())
