@@ -4,7 +4,7 @@ import ./diner { Appetite, Diner, has_single_holders, holder, holds_everything, 
 import ./timing { Timing }
 import ./utensil { Utensil }
 import ./verdict
-import ./waiting { is_deadlock, is_stuck_on }
+import ./waiting { has_arrow, is_deadlock, is_stuck_on, waits_for }
 
 pub type Dinner {
   pub readonly diners: List<Diner>,
@@ -15,6 +15,16 @@ pub type Dinner {
   claim has_single_holders(@diners)
   // **Honest meals.** Whoever is eating holds everything that they need.
   claim eaters_are_equipped(@diners)
+  // Nobody holds what they don't need, and those who take all or none never hold just some.
+  claim every diner in @diners { holds_only_what_they_may(diner) }
+
+spec fn holds_only_what_they_may(diner: Diner) -> Bool {
+  if diner.manners is :all_or_none | :waiter {
+    diner.held.is_empty() or diner.held == diner.needs
+  } else {
+    every utensil in diner.held { diner.needs.has(utensil) }
+  }
+}
 
 spec fn eaters_are_equipped(diners: [Diner]) -> Bool {
   every diner in diners {
@@ -89,11 +99,28 @@ fn Dinner.watch(edit self) {
 }
 
 fn Dinner.reach(edit self, seat: Size) {
+  proved require seat < @diners.size and @diners[seat].activity is :reaching
+
   claim @diners.size == old @diners.size
   claim @diners[seat].meals == old @diners[seat].meals
   claim every other in 0..@diners.size { other == seat or @diners[other] == (old @diners)[other] }
   claim every other in old @diners {
     if is_stuck_on(old @diners[seat], other) { @diners[seat] == old @diners[seat] }
+  }
+
+  // **The arrows explain every wasted turn.** Someone with no arrow gets on with their meal, and
+  // someone with an arrow gets nothing.
+  claim if not has_arrow(old @diners, seat) {
+    @diners[seat].is_eating() or @diners[seat].held.size > old @diners[seat].held.size
+  }
+
+  claim if has_arrow(old @diners, seat) { @diners[seat].held == old @diners[seat].held }
+
+  prove every other in 0..@diners.size {
+    if @diners[seat].activity is (:reaching | :yielding)
+        and is_served_before(@diners, other, seat) {
+      waits_for(@diners, seat, other)
+    }
   }
 
   match @diners[seat].manners {
@@ -106,6 +133,13 @@ fn Dinner.reach(edit self, seat: Size) {
 }
 
 fn Dinner.reach_for_next(edit self, seat: Size) {
+  proved require @diners.get(seat) is some(diner) and diner.manners is not (:all_or_none | :waiter)
+
+  claim if has_arrow(old @diners, seat) { @diners[seat].held == old @diners[seat].held }
+  claim if old @diners[seat].activity is :reaching and not has_arrow(old @diners, seat) {
+    holds_everything(@diners[seat]) or @diners[seat].held.size > old @diners[seat].held.size
+  }
+
   utensil = @diners[seat].next_utensil() else return
   if holder(@diners, utensil) is none {
     @diners[seat].held.push(utensil)

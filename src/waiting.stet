@@ -6,6 +6,7 @@ import ./diner { Diner, has_single_holders, holder, is_served_before }
 // Someone who's pausing isn't trying to get anything, so they wait for nobody.
 pub fn blockers(diners: [Diner], seat: Size) -> List<Size> {
   claim every other in result { is_in_the_way(diners, other, seat) }
+  claim every other in 0..diners.size { result.has(other) == waits_for(diners, seat, other) }
 
   var found = List<Size>()
   if diners[seat].activity is not (:reaching | :yielding) { return found }
@@ -38,6 +39,24 @@ spec fn is_in_the_way(diners: [Diner], other: Size, seat: Size) -> Bool {
   other != seat and diner.is_hungry() and any utensil in diner.needs {
     blocker.held.has(utensil) or (asked_first and blocker.needs.has(utensil))
   }
+}
+
+// The other holds what the diner is reaching for, or is ahead of them in the waiter's line for it.
+pub spec fn waits_for(diners: [Diner], seat: Size, other: Size) -> Bool {
+  blocker = diners.get(other) else return false
+  diner = diners.get(seat) else return false
+  is_ahead = blocker.manners is :waiter
+    and diner.manners is :waiter
+    and blocker.is_hungry()
+    and (blocker.wait > diner.wait or (blocker.wait == diner.wait and other < seat))
+  other != seat and diner.activity is (:reaching | :yielding) and any utensil in diner.needs {
+    (diner.manners is (:all_or_none | :waiter) or diner.next_utensil() == some(utensil))
+      and (blocker.held.has(utensil) or (is_ahead and blocker.needs.has(utensil)))
+  }
+}
+
+pub spec fn has_arrow(diners: [Diner], seat: Size) -> Bool {
+  any other in 0..diners.size { waits_for(diners, seat, other) }
 }
 
 // The diner is waiting for something that the other holds, and is unwilling to let go.

@@ -39,7 +39,6 @@ proof fn meeting_means_containing(points_to: [Size?], a: [Size], b: [Size], shar
   require is_circle(points_to, a), is_circle(points_to, b), a.has(shared), b.has(shared)
   claim every seat in a { b.has(seat) }
 
-  circle_is_closed(points_to, b)
   if a.find(shared) is some(at) { follow(points_to, a, b, at) }
 }
 
