@@ -45,8 +45,8 @@ pub fn find(points_to: [Size?]) -> List<List<Size>> {
     if circle.min() is some(lowest) {
       prove is_lowest_of(points_to, circle, lowest)
       if found.first_where(listed => listed.has(lowest)) is some(listed) {
-        meeting_means_containing(points_to, listed, circle, lowest)
-        meeting_means_containing(points_to, circle, listed, lowest)
+        stays_inside(points_to, listed, circle, lowest)
+        stays_inside(points_to, circle, listed, lowest)
       }
     }
   }

@@ -55,11 +55,23 @@ pub spec fn holds_everything(diner: Diner) -> Bool {
   every utensil in diner.needs { diner.held.has(utensil) }
 }
 
+pub spec fn holds_only_what_they_may(diner: Diner) -> Bool {
+  if diner.manners is :all_or_none | :waiter {
+    diner.held.is_empty() or diner.held == diner.needs
+  } else {
+    every utensil in diner.held { diner.needs.has(utensil) }
+  }
+}
+
 pub fn Diner.is_eating(self) -> Bool { @activity is :eating(_) }
 
 pub fn Diner.is_on_last_bite(self) -> Bool { @activity is :eating(1) }
 
-pub fn Diner.is_hungry(self) -> Bool { @activity is not (:thinking(_) | :eating(_)) }
+pub fn Diner.is_hungry(self) -> Bool {
+  claim result == (@activity is :reaching | :yielding | :pausing(_))
+
+  @activity is not (:thinking(_) | :eating(_))
+}
 
 // Returns what they'd pick up next.
 pub fn Diner.next_utensil(self) -> Utensil? {
@@ -78,7 +90,15 @@ pub fn Diner.needs_any_of(self, utensils: [Utensil]) -> Bool {
   @needs.any(utensil => utensils.has(utensil))
 }
 
-pub fn Diner.shares_with(self, other: Diner) -> Bool { @needs_any_of(other.needs) }
+pub spec fn need_the_same(a: Diner, b: Diner) -> Bool {
+  any utensil in a.needs { b.needs.has(utensil) }
+}
+
+pub fn Diner.shares_with(self, other: Diner) -> Bool {
+  claim result == need_the_same(self, other)
+
+  @needs_any_of(other.needs)
+}
 
 // Returns the same person, with empty hands and nothing on their record.
 pub fn Diner.newly_seated(self, edit timing: Timing) -> Diner {
@@ -121,7 +141,7 @@ pub fn Diner.pass_time(edit self, edit timing: Timing) {
 pub fn Diner.eat_if_ready(edit self, edit timing: Timing) {
   if @next_utensil() is none {
     @activity = :eating(timing.eating_time(self))
-    @wait = 0
+    (@wait, @seen) = (0, Sightings {})
   }
 }
 
@@ -129,6 +149,10 @@ pub fn Diner.eat_if_ready(edit self, edit timing: Timing) {
 pub fn Diner.start_over(edit self) {
   @held.clear()
   if @activity is not :thinking(_) { @activity = :reaching }
+}
+
+pub spec fn are_rivals(diners: [Diner], a: Int, b: Int) -> Bool {
+  a != b and 0 <= a < diners.size and 0 <= b < diners.size and need_the_same(diners[a], diners[b])
 }
 
 pub spec fn has_single_holders(diners: [Diner]) -> Bool {

@@ -1,9 +1,12 @@
 // A dinner in progress. Only this module can change who holds what, or count a meal.
 import ./manners { Manners }
-import ./diner { Appetite, Diner, has_single_holders, holder, holds_everything, is_served_before }
+import ./diner {
+  Appetite, Diner, has_single_holders, holder, holds_everything, holds_only_what_they_may,
+  is_served_before,
+}
 import ./timing { Timing }
 import ./utensil { Utensil }
-import ./verdict
+import ./verdict { Verdict, is_sound, sightings_are_current }
 import ./waiting { has_arrow, is_deadlock, is_stuck_on, waits_for }
 
 pub type Dinner {
@@ -17,14 +20,7 @@ pub type Dinner {
   claim eaters_are_equipped(@diners)
   // Nobody holds what they don't need, and those who take all or none never hold just some.
   claim every diner in @diners { holds_only_what_they_may(diner) }
-
-spec fn holds_only_what_they_may(diner: Diner) -> Bool {
-  if diner.manners is :all_or_none | :waiter {
-    diner.held.is_empty() or diner.held == diner.needs
-  } else {
-    every utensil in diner.held { diner.needs.has(utensil) }
-  }
-}
+  claim sightings_are_current(@diners)
 
 spec fn eaters_are_equipped(diners: [Diner]) -> Bool {
   every diner in diners {
@@ -116,13 +112,6 @@ fn Dinner.reach(edit self, seat: Size) {
 
   claim if has_arrow(old @diners, seat) { @diners[seat].held == old @diners[seat].held }
 
-  prove every other in 0..@diners.size {
-    if @diners[seat].activity is (:reaching | :yielding)
-        and is_served_before(@diners, other, seat) {
-      waits_for(@diners, seat, other)
-    }
-  }
-
   match @diners[seat].manners {
     :wait | :reversed | :ordered | :back_off | :random_back_off => @reach_for_next(seat)
     :all_or_none => @reach_for_all(seat)
@@ -166,8 +155,21 @@ spec fn have_same_meals(a: [Diner], b: [Diner]) -> Bool {
   a.size == b.size and every seat in 0..a.size { a[seat].meals == b[seat].meals }
 }
 
+spec fn has_no_courtesies(diners: [Diner]) -> Bool {
+  every diner in diners { diner.seen.courtesies == 0 }
+}
+
+// What Verdict.new claims holds at every dinner, and no livelock outlasts the changes below.
+pub proof fn verdicts_apply(dinner: Dinner) {
+  claim is_sound(dinner.diners)
+  claim if has_no_courtesies(dinner.diners) and Verdict.new(dinner.diners) returns found {
+    found.livelocks.is_empty()
+  }
+}
+
 pub fn Dinner.teach(edit self, seat: Size, manners: Manners) {
   claim have_same_meals(@diners, old @diners)
+  claim old @diners[seat].manners == manners or has_no_courtesies(@diners)
 
   if @diners[seat].manners == manners { return }
   @diners[seat].start_over()
@@ -183,30 +185,33 @@ pub fn Dinner.set_appetite(edit self, seat: Size, appetite: Appetite) {
 
 pub fn Dinner.set_needs(edit self, seat: Size, take needs: List<Utensil>) {
   claim have_same_meals(@diners, old @diners)
+  claim old @diners[seat].needs == @diners[seat].needs or has_no_courtesies(@diners)
 
   if @diners[seat].needs == needs { return }
   @end_rivalries(seat, needs)
+  @forget_courtesies()
   @diners[seat].start_over()
   @diners[seat].needs = needs
-  @forget_courtesies()
 }
 
 pub fn Dinner.welcome(edit self, seat: Size, guest: Diner) {
   claim @diners[seat].meals == 0
   claim have_same_meals(@diners[..seat], (old @diners)[..seat])
   claim have_same_meals(@diners[seat + 1..], (old @diners)[seat..])
+  claim has_no_courtesies(@diners)
 
-  @diners.insert(seat, guest.newly_seated(edit @timing))
   @forget_courtesies()
+  @diners.insert(seat, guest.newly_seated(edit @timing))
 }
 
 pub fn Dinner.dismiss(edit self, seat: Size) {
   claim have_same_meals(@diners[..seat], (old @diners)[..seat])
   claim have_same_meals(@diners[seat..], (old @diners)[seat + 1..])
+  claim has_no_courtesies(@diners)
 
   @end_rivalries(seat, new_needs: [])
-  _ = @diners.remove(seat)
   @forget_courtesies()
+  _ = @diners.remove(seat)
 }
 
 // A livelock has to show itself again after a change that may have cured it.

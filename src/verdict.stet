@@ -1,7 +1,9 @@
 // Tells the three ways of going hungry apart: deadlock, livelock and starvation.
 import ./circles
-import ./diner { Diner, has_single_holders, holder }
-import ./waiting { deadlocks, has_every_deadlock, is_deadlock, stuck_on }
+import ./diner { Diner, are_rivals, has_single_holders, holder, holds_only_what_they_may }
+import ./waiting {
+  deadlocks, frozen_wait_for_frozen, has_every_deadlock, is_deadlock, is_stuck_on, stuck_on,
+}
 
 // A deadlock can be seen in one glance, but the other two have to go on for this many rounds.
 const patience = 3
@@ -17,8 +19,28 @@ pub data Sightings {
 
 pub fn Sightings.forget_courtesies(edit self) { self = Sightings { rival_meals: @rival_meals } }
 
+// Sightings are only of the hungry, and name only a rival who's still in that seat.
+pub spec fn sightings_are_current(diners: [Diner]) -> Bool {
+  every seat, diner in diners {
+    (diner.is_hungry() or diner.seen == Sightings {})
+      and if diner.seen.gave_way_to is some(other) { are_rivals(diners, seat, other) }
+  }
+}
+
+// This is all that the claims about a verdict assume. It's proved of every Dinner.
+pub spec fn is_sound(diners: [Diner]) -> Bool {
+  has_single_holders(diners)
+    and (every diner in diners { holds_only_what_they_may(diner) })
+    and sightings_are_current(diners)
+}
+
 // Returns the diner's sightings, with those of the tick that has just ended added.
 pub fn watch(diners: [Diner], seat: Size) -> Sightings {
+  claim diners[seat].is_hungry() or result == Sightings {}
+  claim if is_sound(diners) and result.gave_way_to is some(other) {
+    are_rivals(diners, seat, other)
+  }
+
   diner = diners[seat]
   if not diner.is_hungry() { return Sightings {} }
 
@@ -52,6 +74,11 @@ pub fn Verdict.new(diners: [Diner]) -> Verdict {
 
   // **Courtesy isn't a deadlock.** Nor is a frozen circle ever passed off as courtesy.
   claim every circle in result.livelocks { not is_deadlock(diners, circle) }
+  claim if is_sound(diners) {
+    every circle in result.livelocks {
+      is_livelock(diners, circle) and has_nobody_frozen(diners, circle)
+    }
+  }
 
   frozen = deadlocks(diners)
   busy = livelocks(diners)
@@ -64,16 +91,74 @@ pub fn Verdict.new(diners: [Diner]) -> Verdict {
   Verdict { deadlocks: frozen, livelocks: busy, starving }
 }
 
+// They're all hungry, each is a rival of the next, and someone who's willing to let go has said
+// "after you" three times.
+pub spec fn is_livelock(diners: [Diner], circle: [Size]) -> Bool {
+  circle.size >= 2
+    and (every seat in circle { seat < diners.size and diners[seat].is_hungry() })
+    and (every i in 1..circle.size { are_rivals(diners, circle[i - 1], circle[i]) })
+    and are_rivals(diners, circle[circle.size - 1], circle[0])
+    and any seat in circle {
+      diners[seat].manners is not (:wait | :reversed | :ordered)
+        and diners[seat].seen.courtesies >= 3
+    }
+}
+
+pub spec fn has_nobody_frozen(diners: [Diner], seats: [Size]) -> Bool {
+  every frozen: List<Size> {
+    if is_deadlock(diners, frozen) {
+      every seat in seats { not frozen.has(seat) }
+    }
+  }
+}
+
 fn livelocks(diners: [Diner]) -> List<List<Size>> {
   claim every circle in result { not is_deadlock(diners, circle) }
+  claim if is_sound(diners) {
+    every circle in result { is_livelock(diners, circle) }
+  }
 
-  found = circles.find(diners.map(diner => thwarted_by(diners, diner)))
+  claim if is_sound(diners) {
+    every circle in result { has_nobody_frozen(diners, circle) }
+  }
+
+  points_to = List.filled_by(diners.size, seat => thwarted_by(diners, seat))
+  found = circles.find(points_to)
+
+  // A circle that met a frozen one would lie wholly inside it, and so have nobody polite.
+  prove every circle in found {
+    every frozen: List<Size> {
+      every seat in circle {
+        if is_sound(diners) and is_deadlock(diners, frozen) and frozen.has(seat) {
+          every other in circle { frozen.has(other) and diners[other].manners.is_stubborn }
+        }
+      }
+    }
+  } by {
+    frozen_wait_for_frozen(diners, frozen)
+    circles.stays_inside(points_to, circle, frozen, seat)
+  }
+
   found.filter(circle => circle.any(seat => not diners[seat].manners.is_stubborn))
 }
 
 // A stubborn diner can be a link in a livelock too, as when two polite ones keep passing the
 // utensil that they want back and forth.
-fn thwarted_by(diners: [Diner], diner: Diner) -> Size? {
+fn thwarted_by(diners: [Diner], seat: Size) -> Size? {
+  claim if is_sound(diners) and result is some(other) {
+    diners[seat].is_hungry() and are_rivals(diners, seat, other)
+  }
+
+  claim result is none or diners[seat].manners.is_stubborn or diners[seat].seen.courtesies >= 3
+  claim every other in 0..diners.size {
+    if is_sound(diners)
+        and is_stuck_on(diners[seat], diners[other])
+        and diners[other].manners.is_stubborn {
+      result == some(other)
+    }
+  }
+
+  diner = diners[seat]
   has_gone_on = diner.seen.courtesies >= patience
   if stuck_on(diners, diner) is some(other) {
     if has_gone_on or diners[other].manners.is_stubborn { return other }

@@ -74,6 +74,13 @@ pub spec fn is_deadlock(diners: [Diner], circle: [Size]) -> Bool {
     and is_stuck_on(diners[circle[circle.size - 1]], diners[circle[0]])
 }
 
+pub proof fn frozen_wait_for_frozen(diners: [Diner], circle: [Size]) {
+  require is_deadlock(diners, circle)
+  claim every seat in circle {
+    any next in circle { is_stuck_on(diners[seat], diners[next]) }
+  }
+}
+
 // Each frozen circle is in the list, though it may start from another of its seats there.
 pub spec fn has_every_deadlock(diners: [Diner], found: [List<Size>]) -> Bool {
   every circle: List<Size> {

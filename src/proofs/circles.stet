@@ -6,7 +6,7 @@ spec fn is_lowest_of(points_to: [Size?], circle: [Size], lowest: Size) -> Bool {
   is_circle(points_to, circle) and circle.has(lowest) and every seat in circle { seat >= lowest }
 }
 
-spec fn is_closed(points_to: [Size?], seats: [Size]) -> Bool {
+pub spec fn is_closed(points_to: [Size?], seats: [Size]) -> Bool {
   every seat in seats {
     seat < points_to.size and points_to[seat] is some(next) and seats.has(next)
   }
@@ -34,12 +34,13 @@ proof fn circle_never_merges(points_to: [Size?], circle: [Size]) {
   prove every i in 0..circle.size { points_to[circle[i]] == some(circle[after(circle, i)]) }
 }
 
-// Two circles that share a seat go the same way from there.
-proof fn meeting_means_containing(points_to: [Size?], a: [Size], b: [Size], shared: Size) {
-  require is_circle(points_to, a), is_circle(points_to, b), a.has(shared), b.has(shared)
-  claim every seat in a { b.has(seat) }
+// A circle that meets a closed set of seats, such as another circle, lies wholly inside it.
+pub proof fn stays_inside(points_to: [Size?], circle: [Size], seats: [Size], shared: Size) {
+  require is_circle(points_to, circle), is_closed(points_to, seats)
+  require circle.has(shared), seats.has(shared)
+  claim every seat in circle { seats.has(seat) }
 
-  if a.find(shared) is some(at) { follow(points_to, a, b, at) }
+  if circle.find(shared) is some(at) { follow(points_to, circle, seats, at) }
 }
 
 // Once a circle has entered a closed set of seats, the rest of it stays there.
