@@ -6,7 +6,7 @@ import ./diner {
 }
 import ./timing { Timing }
 import ./utensil { Utensil }
-import ./verdict { Verdict, is_sound, sightings_are_current }
+import ./verdict { Sightings, Verdict, is_sound, sightings_are_current }
 import ./waiting { has_arrow, is_deadlock, is_stuck_on, waits_for }
 
 pub type Dinner {
@@ -20,6 +20,10 @@ pub type Dinner {
   claim eaters_are_equipped(@diners)
   // Nobody holds what they don't need, and those who take all or none never hold just some.
   claim every diner in @diners { holds_only_what_they_may(diner) }
+  // The longest wait includes one that hasn't ended, and only the hungry are waiting.
+  claim every diner in @diners {
+    0 <= diner.wait <= diner.longest_wait and (diner.is_hungry() or diner.wait == 0)
+  }
   claim sightings_are_current(@diners)
 
 spec fn eaters_are_equipped(diners: [Diner]) -> Bool {
@@ -37,7 +41,7 @@ pub proof fn rivals_never_eat_together(dinner: Dinner, a: Size, b: Size, utensil
 }
 
 pub fn Dinner.new(guests: [Diner], take timing: Timing) -> Dinner {
-  claim every diner in result.diners { diner.meals == 0 }
+  claim every diner in result.diners { has_no_record(diner) }
 
   diners = guests.map(guest => guest.newly_seated(edit timing))
   Dinner { diners, timing }
@@ -45,7 +49,7 @@ pub fn Dinner.new(guests: [Diner], take timing: Timing) -> Dinner {
 
 // Everything that's put down in a tick is put down before anything is picked up.
 pub fn Dinner.tick(edit self) {
-  claim counts_meals(old @diners, @diners)
+  claim counts_meals(old @diners, @diners), counts_waits(old @diners, @diners)
 
   // **A deadlock is for ever.** The circle is still there afterward, so nobody in it is eating.
   claim keeps_deadlocks(old @diners, @diners)
@@ -67,6 +71,16 @@ spec fn counts_meals(before: [Diner], after: [Diner]) -> Bool {
   }
 }
 
+// **True waits.** Each tick that begins in hunger lengthens the wait by one. Only a first bite ends
+// it, and the longest wait is the greatest length that any has reached.
+spec fn counts_waits(before: [Diner], after: [Diner]) -> Bool {
+  after.size == before.size and every seat, diner in before {
+    waited = if diner.is_hungry() { diner.wait + 1 } else { 0 }
+    after[seat].wait == (if after[seat].activity is :eating(_) { 0 } else { waited })
+      and after[seat].longest_wait == max(diner.longest_wait, waited)
+  }
+}
+
 spec fn keeps_deadlocks(before: [Diner], after: [Diner]) -> Bool {
   every circle: List<Size> {
     if is_deadlock(before, circle) { is_deadlock(after, circle) }
@@ -75,13 +89,20 @@ spec fn keeps_deadlocks(before: [Diner], after: [Diner]) -> Bool {
 
 fn Dinner.pass_time(edit self) {
   claim keeps_deadlocks(old @diners, @diners)
-  claim counts_meals(old @diners, @diners)
+  claim counts_meals(old @diners, @diners), counts_waits(old @diners, @diners)
 
   for edit diner in @diners { diner.pass_time(edit @timing) }
 }
 
+spec fn only_ends_wait(before: Diner, after: Diner) -> Bool {
+  after.meals == before.meals
+    and after.longest_wait == before.longest_wait
+    and (after.activity is :eating(_) or (after.wait == before.wait and not before.is_eating()))
+}
+
 fn Dinner.take_turns(edit self) {
-  claim keeps_deadlocks(old @diners, @diners), have_same_meals(@diners, old @diners)
+  claim keeps_deadlocks(old @diners, @diners), @diners.size == old @diners.size
+  claim every seat in 0..@diners.size { only_ends_wait((old @diners)[seat], @diners[seat]) }
 
   for seat in @timing.turn_order(@diners.size) {
     if @diners[seat].activity is :reaching { @reach(seat) }
@@ -89,7 +110,7 @@ fn Dinner.take_turns(edit self) {
 }
 
 fn Dinner.watch(edit self) {
-  claim keeps_deadlocks(old @diners, @diners), have_same_meals(@diners, old @diners)
+  claim keeps_deadlocks(old @diners, @diners), keeps_records(old @diners, @diners)
 
   for seat in 0..@diners.size { @diners[seat].seen = verdict.watch(@diners, seat) }
 }
@@ -98,7 +119,7 @@ fn Dinner.reach(edit self, seat: Size) {
   proved require seat < @diners.size and @diners[seat].activity is :reaching
 
   claim @diners.size == old @diners.size
-  claim @diners[seat].meals == old @diners[seat].meals
+  claim only_ends_wait(old @diners[seat], @diners[seat])
   claim every other in 0..@diners.size { other == seat or @diners[other] == (old @diners)[other] }
   claim every other in old @diners {
     if is_stuck_on(old @diners[seat], other) { @diners[seat] == old @diners[seat] }
@@ -151,8 +172,19 @@ fn Dinner.is_kept_in_line(self, seat: Size) -> Bool {
   false
 }
 
-spec fn have_same_meals(a: [Diner], b: [Diner]) -> Bool {
-  a.size == b.size and every seat in 0..a.size { a[seat].meals == b[seat].meals }
+// The chart has the same names and numbers, and a wait that was going on still is.
+pub spec fn keeps_records(before: [Diner], after: [Diner]) -> Bool {
+  after.size == before.size and every seat, diner in before {
+    after[seat].name == diner.name
+      and after[seat].meals == diner.meals
+      and after[seat].wait == diner.wait
+      and after[seat].longest_wait == diner.longest_wait
+      and (after[seat].is_hungry() or not diner.is_hungry())
+  }
+}
+
+pub spec fn has_no_record(diner: Diner) -> Bool {
+  diner.meals == 0 and diner.wait == 0 and diner.longest_wait == 0 and diner.seen == Sightings {}
 }
 
 spec fn has_no_courtesies(diners: [Diner]) -> Bool {
@@ -168,7 +200,7 @@ pub proof fn verdicts_apply(dinner: Dinner) {
 }
 
 pub fn Dinner.teach(edit self, seat: Size, manners: Manners) {
-  claim have_same_meals(@diners, old @diners)
+  claim keeps_records(old @diners, @diners)
   claim old @diners[seat].manners == manners or has_no_courtesies(@diners)
 
   if @diners[seat].manners == manners { return }
@@ -178,13 +210,13 @@ pub fn Dinner.teach(edit self, seat: Size, manners: Manners) {
 }
 
 pub fn Dinner.set_appetite(edit self, seat: Size, appetite: Appetite) {
-  claim have_same_meals(@diners, old @diners)
+  claim keeps_records(old @diners, @diners)
 
   @diners[seat].appetite = appetite
 }
 
 pub fn Dinner.set_needs(edit self, seat: Size, take needs: List<Utensil>) {
-  claim have_same_meals(@diners, old @diners)
+  claim keeps_records(old @diners, @diners)
   claim old @diners[seat].needs == @diners[seat].needs or has_no_courtesies(@diners)
 
   if @diners[seat].needs == needs { return }
@@ -195,9 +227,9 @@ pub fn Dinner.set_needs(edit self, seat: Size, take needs: List<Utensil>) {
 }
 
 pub fn Dinner.welcome(edit self, seat: Size, guest: Diner) {
-  claim @diners[seat].meals == 0
-  claim have_same_meals(@diners[..seat], (old @diners)[..seat])
-  claim have_same_meals(@diners[seat + 1..], (old @diners)[seat..])
+  claim has_no_record(@diners[seat])
+  claim keeps_records((old @diners)[..seat], @diners[..seat])
+  claim keeps_records((old @diners)[seat..], @diners[seat + 1..])
   claim has_no_courtesies(@diners)
 
   @forget_courtesies()
@@ -205,8 +237,8 @@ pub fn Dinner.welcome(edit self, seat: Size, guest: Diner) {
 }
 
 pub fn Dinner.dismiss(edit self, seat: Size) {
-  claim have_same_meals(@diners[..seat], (old @diners)[..seat])
-  claim have_same_meals(@diners[seat..], (old @diners)[seat + 1..])
+  claim keeps_records((old @diners)[..seat], @diners[..seat])
+  claim keeps_records((old @diners)[seat + 1..], @diners[seat..])
   claim has_no_courtesies(@diners)
 
   @end_rivalries(seat, new_needs: [])

@@ -1,6 +1,6 @@
 // Who sits at the table, and what's laid out for them.
 import ./diner { Diner }
-import ./dinner { Dinner }
+import ./dinner { Dinner, has_no_record, keeps_records }
 import ./manners { Manners }
 import ./utensil { Kind, Utensil, fork }
 
@@ -51,6 +51,8 @@ fn new_name(diners: [Diner]) -> Text {
 // Seats someone on a diner's right, with that diner's manners and appetite.
 pub fn add_diner(edit dinner: Dinner, after: Size) {
   claim dinner.diners.size == old dinner.diners.size + 1
+  claim has_no_record(dinner.diners[after + 1])
+  claim keeps_records(old dinner.diners, dinner.diners.without(after + 1))
 
   // Two diners face each other, so one's left is the other's right.
   needs = if dinner.diners is [only] {
@@ -64,6 +66,8 @@ pub fn add_diner(edit dinner: Dinner, after: Size) {
 
 // Returns what a newcomer needs: a fork on each side, and any spoon or knife that everyone shares.
 fn lay_place(edit dinner: Dinner, left: Size) -> List<Utensil> {
+  claim keeps_records(old dinner.diners, dinner.diners)
+
   right = (left + 1) % dinner.diners.size
   shared = fork_between(dinner.diners[left], dinner.diners[right])
   left_fork = shared else new_utensil(:fork, utensils(dinner.diners))
@@ -85,6 +89,7 @@ fn lay_place(edit dinner: Dinner, left: Size) -> List<Utensil> {
 // The neighbours close the gap, and share the fork that was on the leaver's left.
 pub fn remove_diner(edit dinner: Dinner, seat: Size) {
   claim dinner.diners.size == old dinner.diners.size - 1
+  claim keeps_records((old dinner.diners).without(seat), dinner.diners)
 
   size = dinner.diners.size
   (left, right) = ((seat + size - 1) % size, (seat + 1) % size)
@@ -109,6 +114,8 @@ fn exchange(edit dinner: Dinner, seat: Size, given_up: Utensil, taken_up: Utensi
 
 // A new need goes on the right of the others.
 pub fn set_need(edit dinner: Dinner, seat: Size, utensil: Utensil, is_needed: Bool) {
+  claim keeps_records(old dinner.diners, dinner.diners)
+
   var needs = dinner.diners[seat].needs
   if is_needed { needs.push_unique(utensil) } else { needs.retain(other => other != utensil) }
   dinner.set_needs(seat, needs)
