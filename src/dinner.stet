@@ -1,12 +1,14 @@
 // A dinner in progress. Only this module can change who holds what, or count a meal.
 import ./manners { Manners }
 import ./diner {
-  Appetite, Diner, has_single_holders, holder, holds_everything, holds_only_what_they_may,
-  is_served_before,
+  Appetite, Diner, are_rivals, has_single_holders, holder, holds_everything,
+  holds_only_what_they_may, is_served_before,
 }
 import ./timing { Timing }
 import ./utensil { Utensil }
-import ./verdict { Sightings, Verdict, is_sound, sightings_are_current }
+import ./verdict {
+  Sightings, Verdict, is_sound, rival_meals_have_rivals, rivals_on_last_bite, sightings_are_current,
+}
 import ./waiting { has_arrow, is_deadlock, is_stuck_on, waits_for }
 
 pub type Dinner {
@@ -24,7 +26,7 @@ pub type Dinner {
   claim every diner in @diners {
     0 <= diner.wait <= diner.longest_wait and (diner.is_hungry() or diner.wait == 0)
   }
-  claim sightings_are_current(@diners)
+  claim sightings_are_current(@diners), rival_meals_have_rivals(@diners)
 
 spec fn eaters_are_equipped(diners: [Diner]) -> Bool {
   every diner in diners {
@@ -50,6 +52,7 @@ pub fn Dinner.new(guests: [Diner], take timing: Timing) -> Dinner {
 // Everything that's put down in a tick is put down before anything is picked up.
 pub fn Dinner.tick(edit self) {
   claim counts_meals(old @diners, @diners), counts_waits(old @diners, @diners)
+  claim counts_rival_meals(old @diners, @diners)
 
   // **A deadlock is for ever.** The circle is still there afterward, so nobody in it is eating.
   claim keeps_deadlocks(old @diners, @diners)
@@ -81,6 +84,18 @@ spec fn counts_waits(before: [Diner], after: [Diner]) -> Bool {
   }
 }
 
+// What counts toward starvation is just the rivals' meals that reach their last bite during a wait.
+spec fn counts_rival_meals(before: [Diner], after: [Diner]) -> Bool {
+  after.size == before.size and every seat, diner in after {
+    diner.seen.rival_meals
+      == if diner.is_hungry() {
+        before[seat].seen.rival_meals + rivals_on_last_bite(after, seat)
+      } else {
+        0
+      }
+  }
+}
+
 spec fn keeps_deadlocks(before: [Diner], after: [Diner]) -> Bool {
   every circle: List<Size> {
     if is_deadlock(before, circle) { is_deadlock(after, circle) }
@@ -97,7 +112,8 @@ fn Dinner.pass_time(edit self) {
 spec fn only_ends_wait(before: Diner, after: Diner) -> Bool {
   after.meals == before.meals
     and after.longest_wait == before.longest_wait
-    and (after.activity is :eating(_) or (after.wait == before.wait and not before.is_eating()))
+    and (after.activity is :eating(_)
+      or (after.wait == before.wait and after.seen == before.seen and not before.is_eating()))
 }
 
 fn Dinner.take_turns(edit self) {
@@ -109,8 +125,14 @@ fn Dinner.take_turns(edit self) {
   }
 }
 
+spec fn only_sightings_differ(before: [Diner], after: [Diner]) -> Bool {
+  after.size == before.size
+    and every seat, diner in after { diner == Diner { ..before[seat], seen: diner.seen } }
+}
+
 fn Dinner.watch(edit self) {
-  claim keeps_deadlocks(old @diners, @diners), keeps_records(old @diners, @diners)
+  claim keeps_deadlocks(old @diners, @diners), only_sightings_differ(old @diners, @diners)
+  claim counts_rival_meals(old @diners, @diners)
 
   for seat in 0..@diners.size { @diners[seat].seen = verdict.watch(@diners, seat) }
 }
@@ -172,7 +194,8 @@ fn Dinner.is_kept_in_line(self, seat: Size) -> Bool {
   false
 }
 
-// The chart has the same names and numbers, and a wait that was going on still is.
+// The chart has the same names and numbers, a wait that was going on still is, and no meal has been
+// added to those that count toward starvation.
 pub spec fn keeps_records(before: [Diner], after: [Diner]) -> Bool {
   after.size == before.size and every seat, diner in before {
     after[seat].name == diner.name
@@ -180,6 +203,8 @@ pub spec fn keeps_records(before: [Diner], after: [Diner]) -> Bool {
       and after[seat].wait == diner.wait
       and after[seat].longest_wait == diner.longest_wait
       and (after[seat].is_hungry() or not diner.is_hungry())
+      and (after[seat].seen.rival_meals == diner.seen.rival_meals
+        or after[seat].seen.rival_meals == 0)
   }
 }
 
@@ -218,6 +243,13 @@ pub fn Dinner.set_appetite(edit self, seat: Size, appetite: Appetite) {
 pub fn Dinner.set_needs(edit self, seat: Size, take needs: List<Utensil>) {
   claim keeps_records(old @diners, @diners)
   claim old @diners[seat].needs == @diners[seat].needs or has_no_courtesies(@diners)
+  claim every a in 0..@diners.size {
+    every b in 0..@diners.size {
+      if are_rivals(old @diners, a, b) and not are_rivals(@diners, a, b) {
+        @diners[a].seen.rival_meals == 0
+      }
+    }
+  }
 
   if @diners[seat].needs == needs { return }
   @end_rivalries(seat, needs)
@@ -240,6 +272,9 @@ pub fn Dinner.dismiss(edit self, seat: Size) {
   claim keeps_records((old @diners)[..seat], @diners[..seat])
   claim keeps_records((old @diners)[seat + 1..], @diners[seat..])
   claim has_no_courtesies(@diners)
+  claim every now, diner in (old @diners).without(seat) {
+    if diner.shares_with((old @diners)[seat]) { @diners[now].seen.rival_meals == 0 }
+  }
 
   @end_rivalries(seat, new_needs: [])
   @forget_courtesies()
@@ -254,6 +289,14 @@ fn Dinner.forget_courtesies(edit self) {
 // Starvation is counted afresh for anyone who's about to lose a rival. Otherwise that rival's meals
 // would be held against the smaller allowance of those who are left.
 fn Dinner.end_rivalries(edit self, seat: Size, new_needs: [Utensil]) {
+  claim keeps_records(old @diners, @diners)
+  claim every other, diner in @diners { diner.needs == (old @diners)[other].needs }
+  claim every other, diner in @diners {
+    if are_rivals(@diners, other, seat) and not diner.needs_any_of(new_needs) {
+      diner.seen.rival_meals == 0 and @diners[seat].seen.rival_meals == 0
+    }
+  }
+
   for other in 0..@diners.size {
     if other != seat
         and @diners[other].shares_with(@diners[seat])

@@ -27,16 +27,33 @@ pub spec fn sightings_are_current(diners: [Diner]) -> Bool {
   }
 }
 
+// Someone with no rivals has no rival's meal held against them.
+pub spec fn rival_meals_have_rivals(diners: [Diner]) -> Bool {
+  every seat, diner in diners {
+    diner.seen.rival_meals == 0 or any other in 0..diners.size { are_rivals(diners, seat, other) }
+  }
+}
+
+pub spec fn rivals_on_last_bite(diners: [Diner], seat: Int) -> Int {
+  range_list(0, diners.size)
+    .count(other => are_rivals(diners, seat, other) and diners[other].activity is :eating(1))
+}
+
 // This is all that the claims about a verdict assume. It's proved of every Dinner.
 pub spec fn is_sound(diners: [Diner]) -> Bool {
   has_single_holders(diners)
     and (every diner in diners { holds_only_what_they_may(diner) })
     and sightings_are_current(diners)
+    and rival_meals_have_rivals(diners)
 }
 
 // Returns the diner's sightings, with those of the tick that has just ended added.
 pub fn watch(diners: [Diner], seat: Size) -> Sightings {
   claim diners[seat].is_hungry() or result == Sightings {}
+  claim if diners[seat].is_hungry() {
+    result.rival_meals == diners[seat].seen.rival_meals + rivals_on_last_bite(diners, seat)
+  }
+
   claim if is_sound(diners) and result.gave_way_to is some(other) {
     are_rivals(diners, seat, other)
   }
@@ -80,15 +97,47 @@ pub fn Verdict.new(diners: [Diner]) -> Verdict {
     }
   }
 
+  // **Who's starving.** It's everyone who's overdue and isn't in a circle, and nobody else.
+  claim if is_sound(diners) {
+    every seat: Size {
+      result.starving.has(seat)
+        == (is_overdue(diners, seat)
+          and not is_named(result.deadlocks, seat)
+          and not is_named(result.livelocks, seat))
+    }
+  }
+
   frozen = deadlocks(diners)
   busy = livelocks(diners)
   in_circles = Set.of((frozen + busy).flat_map(circle => circle))
+  prove every seat: Size {
+    in_circles.has(seat) == (is_named(frozen, seat) or is_named(busy, seat))
+  }
+
   var starving = List<Size>()
   for seat in 0..diners.size {
-    if not in_circles.has(seat) and is_passed_over(diners, diners[seat]) { starving.push(seat) }
+    invariant if is_sound(diners) {
+      every other: Size {
+        starving.has(other)
+          == (other < seat and not in_circles.has(other) and is_overdue(diners, other))
+      }
+    }
+
+    if not in_circles.has(seat) and is_passed_over(diners, seat) { starving.push(seat) }
   }
 
   Verdict { deadlocks: frozen, livelocks: busy, starving }
+}
+
+pub spec fn is_named(found: [List<Size>], seat: Size) -> Bool {
+  any circle in found { circle.has(seat) }
+}
+
+// They're hungry, they have rivals, and this wait has seen three meals for each of those.
+spec fn is_overdue(diners: [Diner], seat: Size) -> Bool {
+  diner = diners.get(seat) else return false
+  rivals = range_list(0, diners.size).count(other => are_rivals(diners, seat, other))
+  diner.is_hungry() and rivals >= 1 and diner.seen.rival_meals >= 3 * rivals
 }
 
 // They're all hungry, each is a rival of the next, and someone who's willing to let go has said
@@ -124,6 +173,14 @@ fn livelocks(diners: [Diner]) -> List<List<Size>> {
 
   points_to = List.filled_by(diners.size, seat => thwarted_by(diners, seat))
   found = circles.find(points_to)
+
+  // Each link joins two rivals, so no circle has just one seat.
+  prove every circle in found {
+    if is_sound(diners) {
+      are_rivals(diners, circle[circle.size - 1], circle[0])
+        and every seat in circle { points_to[seat] is not none }
+    }
+  }
 
   // A circle that met a frozen one would lie wholly inside it, and so have nobody polite.
   prove every circle in found {
@@ -168,8 +225,22 @@ fn thwarted_by(diners: [Diner], seat: Size) -> Size? {
 }
 
 // The allowance grows with the rivals, so that a long but fair line isn't called starvation.
-fn is_passed_over(diners: [Diner], diner: Diner) -> Bool {
+fn is_passed_over(diners: [Diner], seat: Size) -> Bool {
+  claim if is_sound(diners) { result == is_overdue(diners, seat) }
+
+  diner = diners[seat]
   if diner.seen.rival_meals == 0 { return false }
   rivals = diners.count(other => other.shares_with(diner)) - 1
+  proof sharers_are_rivals_and_self(diners, seat, diners.size)
   diner.seen.rival_meals >= patience * rivals
+}
+
+// Anyone who needs something shares it with themselves, which is why one is taken off above.
+proof fn sharers_are_rivals_and_self(diners: [Diner], seat: Size, end: Int) {
+  require seat < diners.size, 0 <= end <= diners.size
+  claim diners[..end].count(other => other.shares_with(diners[seat]))
+    == range_list(0, end).count(other => are_rivals(diners, seat, other))
+      + (if seat < end and not diners[seat].needs.is_empty() { 1 } else { 0 })
+
+  if end > 0 { sharers_are_rivals_and_self(diners, seat, end - 1) }
 }
