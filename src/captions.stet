@@ -28,7 +28,15 @@ pub fn announce(diners: [Diner], verdict: Verdict) {
 
 fn plain(take text: Text) -> Run { Run { text, style: Style {} } }
 
+spec fn has_title(shown: [Notice], title: Str) -> Bool {
+  any notice in shown { notice.title == title }
+}
+
 fn notices(diners: [Diner], verdict: Verdict) -> List<Notice> {
+  claim has_title(result, "DEADLOCK") == not verdict.deadlocks.is_empty()
+  claim has_title(result, "LIVELOCK") == not verdict.livelocks.is_empty()
+  claim has_title(result, "STARVATION") == not verdict.starving.is_empty()
+
   var found = List<Notice>()
   if not verdict.deadlocks.is_empty() {
     found.push(Notice {

@@ -7,7 +7,8 @@ import ./diner {
 import ./timing { Timing }
 import ./utensil { Utensil }
 import ./verdict {
-  Sightings, Verdict, is_sound, rival_meals_have_rivals, rivals_on_last_bite, sightings_are_current,
+  Sightings, Verdict, counts_courtesies, is_sound, rival_meals_have_rivals, rivals_on_last_bite,
+  sightings_are_current,
 }
 import ./waiting { has_arrow, is_deadlock, is_stuck_on, waits_for }
 
@@ -52,7 +53,7 @@ pub fn Dinner.new(guests: [Diner], take timing: Timing) -> Dinner {
 // Everything that's put down in a tick is put down before anything is picked up.
 pub fn Dinner.tick(edit self) {
   claim counts_meals(old @diners, @diners), counts_waits(old @diners, @diners)
-  claim counts_rival_meals(old @diners, @diners)
+  claim counts_sightings(old @diners, @diners)
 
   // **A deadlock is for ever.** The circle is still there afterward, so nobody in it is eating.
   claim keeps_deadlocks(old @diners, @diners)
@@ -85,14 +86,11 @@ spec fn counts_waits(before: [Diner], after: [Diner]) -> Bool {
 }
 
 // What counts toward starvation is just the rivals' meals that reach their last bite during a wait.
-spec fn counts_rival_meals(before: [Diner], after: [Diner]) -> Bool {
+spec fn counts_sightings(before: [Diner], after: [Diner]) -> Bool {
   after.size == before.size and every seat, diner in after {
-    diner.seen.rival_meals
-      == if diner.is_hungry() {
-        before[seat].seen.rival_meals + rivals_on_last_bite(after, seat)
-      } else {
-        0
-      }
+    rival_meals = before[seat].seen.rival_meals + rivals_on_last_bite(after, seat)
+    diner.seen.rival_meals == (if diner.is_hungry() { rival_meals } else { 0 })
+      and counts_courtesies(after, seat, before[seat].seen, diner.seen)
   }
 }
 
@@ -132,7 +130,7 @@ spec fn only_sightings_differ(before: [Diner], after: [Diner]) -> Bool {
 
 fn Dinner.watch(edit self) {
   claim keeps_deadlocks(old @diners, @diners), only_sightings_differ(old @diners, @diners)
-  claim counts_rival_meals(old @diners, @diners)
+  claim counts_sightings(old @diners, @diners)
 
   for seat in 0..@diners.size { @diners[seat].seen = verdict.watch(@diners, seat) }
 }

@@ -1,5 +1,5 @@
 // Tells the three ways of going hungry apart: deadlock, livelock and starvation.
-import ./circles
+import ./circles { have_same_seats, is_circle }
 import ./diner { Diner, are_rivals, has_single_holders, holder, holds_only_what_they_may }
 import ./waiting {
   deadlocks, frozen_wait_for_frozen, has_every_deadlock, is_deadlock, is_stuck_on, stuck_on,
@@ -47,6 +47,27 @@ pub spec fn is_sound(diners: [Diner]) -> Bool {
     and rival_meals_have_rivals(diners)
 }
 
+// Someone who's willing to let go earns a courtesy just when they say "after you" over a utensil
+// that's taken, and loses them all when they stop being hungry or a rival eats.
+pub spec fn counts_courtesies(
+  diners: [Diner],
+  seat: Int,
+  before: Sightings,
+  after: Sightings,
+) -> Bool {
+  diner = diners.get(seat) else return false
+  if diner.manners is :wait | :reversed | :ordered { return true }
+  if not diner.is_hungry()
+      or any other in diners { other.activity is :eating(_) and other.shares_with(diner) } {
+    after.courtesies == 0
+  } else {
+    gives_way = diner.activity is :yielding
+      and diner.next_utensil() is some(wanted)
+      and any other in diners { other.held.has(wanted) }
+    after.courtesies == before.courtesies + (if gives_way { 1 } else { 0 })
+  }
+}
+
 // Returns the diner's sightings, with those of the tick that has just ended added.
 pub fn watch(diners: [Diner], seat: Size) -> Sightings {
   claim diners[seat].is_hungry() or result == Sightings {}
@@ -54,6 +75,7 @@ pub fn watch(diners: [Diner], seat: Size) -> Sightings {
     result.rival_meals == diners[seat].seen.rival_meals + rivals_on_last_bite(diners, seat)
   }
 
+  claim counts_courtesies(diners, seat, diners[seat].seen, result)
   claim if is_sound(diners) and result.gave_way_to is some(other) {
     are_rivals(diners, seat, other)
   }
@@ -96,6 +118,8 @@ pub fn Verdict.new(diners: [Diner]) -> Verdict {
       is_livelock(diners, circle) and has_nobody_frozen(diners, circle)
     }
   }
+
+  claim has_every_polite_circle(diners, result.livelocks)
 
   // **Who's starving.** It's everyone who's overdue and isn't in a circle, and nobody else.
   claim if is_sound(diners) {
@@ -161,6 +185,23 @@ pub spec fn has_nobody_frozen(diners: [Diner], seats: [Size]) -> Bool {
   }
 }
 
+// Each circle of polite diners who keep giving way to the next is in the list.
+spec fn has_every_polite_circle(diners: [Diner], found: [List<Size>]) -> Bool {
+  every circle: List<Size> {
+    if is_circle(diners.map(diner => keeps_giving_way_to(diner)), circle) {
+      any listed in found { have_same_seats(listed, circle) }
+    }
+  }
+}
+
+spec fn keeps_giving_way_to(diner: Diner) -> Size? {
+  if diner.manners is (:back_off | :random_back_off) and diner.seen.courtesies >= 3 {
+    diner.seen.gave_way_to
+  } else {
+    none
+  }
+}
+
 fn livelocks(diners: [Diner]) -> List<List<Size>> {
   claim every circle in result { not is_deadlock(diners, circle) }
   claim if is_sound(diners) {
@@ -171,14 +212,14 @@ fn livelocks(diners: [Diner]) -> List<List<Size>> {
     every circle in result { has_nobody_frozen(diners, circle) }
   }
 
+  claim has_every_polite_circle(diners, result)
+
   points_to = List.filled_by(diners.size, seat => thwarted_by(diners, seat))
   found = circles.find(points_to)
 
-  // Each link joins two rivals, so no circle has just one seat.
   prove every circle in found {
-    if is_sound(diners) {
-      are_rivals(diners, circle[circle.size - 1], circle[0])
-        and every seat in circle { points_to[seat] is not none }
+    if is_sound(diners) and any seat in circle { not diners[seat].manners.is_stubborn } {
+      is_livelock(diners, circle)
     }
   }
 
@@ -206,6 +247,7 @@ fn thwarted_by(diners: [Diner], seat: Size) -> Size? {
     diners[seat].is_hungry() and are_rivals(diners, seat, other)
   }
 
+  claim if keeps_giving_way_to(diners[seat]) is some(other) { result == some(other) }
   claim result is none or diners[seat].manners.is_stubborn or diners[seat].seen.courtesies >= 3
   claim every other in 0..diners.size {
     if is_sound(diners)
