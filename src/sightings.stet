@@ -1,0 +1,90 @@
+// What's counted during each wait, since livelock and starvation only show over time.
+part of verdict
+
+// What an onlooker has seen of a diner's present wait. It has no effect on the dinner.
+pub data Sightings {
+  // How many times running they, or whoever they're stuck on, have said "after you".
+  courtesies: Int = 0,
+  gave_way_to: Size? = none,
+  // The meals finished by rivals, who are those that need any of the same utensils.
+  rival_meals: Int = 0,
+}
+
+pub fn Sightings.forget_courtesies(edit self) { self = Sightings { rival_meals: @rival_meals } }
+
+// Sightings are only of the hungry, and name only a rival who's still in that seat.
+pub spec fn sightings_are_current(diners: [Diner]) -> Bool {
+  every seat, diner in diners {
+    (diner.is_hungry() or diner.seen == Sightings {})
+      and if diner.seen.gave_way_to is some(other) { are_rivals(diners, seat, other) }
+  }
+}
+
+// Someone with no rivals has no rival's meal held against them.
+pub spec fn rival_meals_have_rivals(diners: [Diner]) -> Bool {
+  every seat, diner in diners {
+    diner.seen.rival_meals == 0 or any other in 0..diners.size { are_rivals(diners, seat, other) }
+  }
+}
+
+pub spec fn rivals_on_last_bite(diners: [Diner], seat: Int) -> Int {
+  range_list(0, diners.size)
+    .count(other => are_rivals(diners, seat, other) and diners[other].activity is :eating(1))
+}
+
+// Someone who's willing to let go earns a courtesy just when they say "after you" over a utensil
+// that's taken, and loses them all when they stop being hungry or a rival eats.
+pub spec fn counts_courtesies(
+  diners: [Diner],
+  seat: Int,
+  before: Sightings,
+  after: Sightings,
+) -> Bool {
+  diner = diners.get(seat) else return false
+  if diner.manners is :wait | :reversed | :ordered { return true }
+  if not diner.is_hungry()
+      or any other in diners { other.activity is :eating(_) and other.shares_with(diner) } {
+    after.courtesies == 0
+  } else {
+    gives_way = diner.activity is :yielding
+      and diner.next_utensil() is some(wanted)
+      and any other in diners { other.held.has(wanted) }
+    after.courtesies == before.courtesies + (if gives_way { 1 } else { 0 })
+  }
+}
+
+// Returns the diner's sightings, with those of the tick that has just ended added.
+pub fn watch(diners: [Diner], seat: Size) -> Sightings {
+  claim diners[seat].is_hungry() or result == Sightings {}
+  claim if diners[seat].is_hungry() {
+    result.rival_meals == diners[seat].seen.rival_meals + rivals_on_last_bite(diners, seat)
+  }
+
+  claim counts_courtesies(diners, seat, diners[seat].seen, result)
+  claim if is_sound(diners) and result.gave_way_to is some(other) {
+    are_rivals(diners, seat, other)
+  }
+
+  diner = diners[seat]
+  if not diner.is_hungry() { return Sightings {} }
+
+  var seen = diner.seen
+  seen.rival_meals += diners.count(other => other.is_on_last_bite() and other.shares_with(diner))
+
+  // Courtesy isn't fruitless if it lets a rival eat.
+  if diners.any(other => other.is_eating() and other.shares_with(diner)) {
+    seen.forget_courtesies()
+    return seen
+  }
+
+  wanted = diner.next_utensil() else return seen
+  other = holder(diners, wanted) else return seen
+  if diner.activity is :yielding {
+    seen.courtesies += 1
+    seen.gave_way_to = other
+  } else if diner.manners.is_stubborn and diners[other].activity is :yielding {
+    seen.courtesies += 1
+  }
+
+  seen
+}
