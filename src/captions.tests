@@ -1,5 +1,6 @@
 import ./helpers { guest, in_lockstep, run }
 import ./player { Player, down, escape }
+import ./seating
 
 test "each kind of trouble is announced by its own name, and no other" {
   circle = "Arendt → Bacon → Cicero → Diotima → Erasmus → Arendt"
@@ -21,6 +22,20 @@ test "one kind of trouble doesn't hide another" {
   run(edit dinner, 20)
   shown = notices(dinner.diners, Verdict(dinner.diners))
   expect shown.map(notice => notice.title) == ["DEADLOCK", "LIVELOCK"]
+}
+
+test "the banner has a line for each kind of trouble, and names everyone who's starving" {
+  diners = seating.round_table(6, :wait)
+  verdict = Verdict { deadlocks: [[0, 1]], livelocks: [[2, 3]], starving: [4, 5] }
+  var session = ui.Session.new((80, 3))
+  frame =
+    session.render((edit provider) => with ui.View = edit provider { announce(diners, verdict) })
+  text = frame.text()
+  expect text.lines() == [
+    "  DEADLOCK  Arendt → Bacon → Arendt",
+    "  LIVELOCK  Cicero → Diotima → Cicero",
+    "  STARVATION  Erasmus, Foot",
+  ]
 }
 
 test "the banner names every frozen circle" {

@@ -91,3 +91,21 @@ test "the timeline is flat in a deadlock, and busy in a livelock" {
   (lesson, line) = each(("1", "···──────────"), ("2", "···─~~~─~~~─~"), ("3", "···■■■■■■■■■·"))
   expect Player(lesson + ".".repeat(13)).sees("Arendt  {line} ")
 }
+
+test "a chart that has scrolled keeps each diner's numbers and timeline beside their name" {
+  diners = List.filled_by(9, seat => Diner {
+    name: "Guest{seat}",
+    needs: [],
+    meals: seat,
+    longest_wait: 20 + seat,
+    diary: List.filled(seat + 1, Phase.eating),
+  })
+
+  selected = each(0..diners.size)
+  moods = List.filled(diners.size, Mood.thinking)
+  var bars = Frame.new((40, 5)), timeline = Frame.new((40, 5))
+  draw(edit bars, diners, moods, selected)
+  expect numbers_beside(bars.text(), "Guest{selected}") == [selected, 20 + selected]
+  draw_timeline(edit timeline, diners, moods, selected)
+  expect timeline.text().contains("Guest{selected} {"■".repeat(selected + 1)}\n")
+}
