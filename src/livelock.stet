@@ -85,7 +85,12 @@ fn thwarted_by(diners: [Diner], seat: Size) -> Size? {
   }
 
   claim if keeps_giving_way_to(diners[seat]) is some(other) { result == some(other) }
-  claim result is none or diners[seat].manners.is_stubborn or diners[seat].seen.courtesies >= 3
+  claim if result is some(other) and diners[seat].seen.courtesies < 3 {
+    other < diners.size
+      and is_stuck_on(diners[seat], diners[other])
+      and diners[other].manners.is_stubborn
+  }
+
   claim every other in 0..diners.size {
     if is_sound(diners)
         and is_stuck_on(diners[seat], diners[other])

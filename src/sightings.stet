@@ -61,6 +61,21 @@ pub fn watch(diners: [Diner], seat: Size) -> Sightings {
   }
 
   claim counts_courtesies(diners, seat, diners[seat].seen, result)
+
+  // Each courtesy is one "after you", from this diner or from whoever holds what they want.
+  claim result.courtesies == 0
+    or result.courtesies == diners[seat].seen.courtesies
+    or any other in 0..diners.size {
+      result.courtesies == diners[seat].seen.courtesies + 1
+        and diners[seat].next_utensil() is some(wanted)
+        and diners[other].held.has(wanted)
+        and if diners[seat].activity is :yielding {
+          result.gave_way_to == some(other)
+        } else {
+          diners[other].activity is :yielding
+        }
+    }
+
   claim if is_sound(diners) and result.gave_way_to is some(other) {
     are_rivals(diners, seat, other)
   }
