@@ -3,6 +3,8 @@
 ## Open questions
 - SPEC.md defines deadlock, but not livelock or starvation. Both really mean "for ever", which a
   running dinner can't show, so they're announced after a few rounds and withdrawn if they end.
+- Nor does it say whether someone is still starving once a rival has gone. That may have cured them,
+  so the starvation has to show itself again.
 
 ## Rules that must always hold
 1. A utensil has at most one holder.
@@ -10,8 +12,12 @@
 3. Deadlock is announced only when there's a real circle of diners, each waiting for the next and
    unwilling to let go. Left alone, nobody in that circle ever eats again.
 4. Every such circle is announced, and busy courtesy is never mistaken for one.
-5. An arrow points from a diner to someone who's really in their way.
+5. An arrow points from a diner to someone who's really in their way. A diner who's reaching has
+   one to each of those who keep them from what they're reaching for.
 6. The chart shows each diner's true meals and longest wait, including a wait that hasn't ended.
+7. A livelock names only hungry diners, and none who's in a deadlock.
+8. Only a hungry diner is called starving, and only once this wait has seen their present rivals
+   finish three times as many meals as there are rivals.
 
 ## Other rules
 
@@ -28,12 +34,14 @@
 - When a diner loses a rival, because someone leaves or needs change, their starvation is counted
   afresh. A rival's meal counts toward it on reaching its last bite, even if it's then cut short.
 - A newcomer sits on the selected diner's right, and copies their manners and appetite. They share a
-  fork with each neighbour, and need any spoon or knife that everyone else needs.
+  fork with each neighbour, and need any spoon or knife that everyone else needs. Someone who joins
+  a lone diner needs just what that diner does.
 - When a diner leaves, their neighbours close the gap and share a fork. The last diner can't leave.
 - A new need goes on the right of a diner's others. Someone who needs nothing eats without waiting,
   and a utensil that nobody needs is cleared away.
 - There's no limit on diners or utensils. In a crowd, labels shrink to initials, the chart scrolls,
-  and utensils and arrows that have no room are left out of the picture.
+  and utensils and arrows that have no room are left out of the picture. The banner cuts off the
+  names that don't fit on its line.
 - An arrow has the colour of the diner who waits. A utensil may cover some of it, but not its head.
 - A lesson always starts with the same dice. A restart keeps rolling them, and clears the chart.
 - Opening a lesson replaces the table, and nothing is saved.

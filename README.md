@@ -28,24 +28,61 @@ again, and nobody eats at all.
 
 ## What's proved
 
-These hold at any table, with any manners, and through any change made during dinner.
+These hold at any table, with any manners, and through any change made during dinner. A diner's
+rivals are the others who need any of the same utensils.
 
-- A utensil has at most one holder.
-- Whoever is eating holds everything they need, so two who need the same utensil never eat at once.
-- A diner's meals go up by one just when they finish eating. Changing the table never adds a meal.
+**Utensils, meals and waits**
+- A utensil has at most one holder, and nobody holds one that they don't need.
+- Whoever is eating holds everything they need, so two rivals never eat at once.
+- A diner's meals go up by one just when they finish eating.
+- A wait grows by one with each tick of hunger, and only a first bite ends it. The longest wait is
+  the greatest length that any has reached, including one that's still going on.
+- Someone coming or going, or getting other manners, needs or appetite, changes nobody's meals, wait
+  or longest wait. A newcomer starts from nothing, and so does everyone after a restart.
+
+**Arrows**
+- A diner who's reaching, or saying "after you", waits for just those who hold what they're reaching
+  for, or are ahead of them in the waiter's line for it. No other diner waits for anyone.
+- When a diner takes their turn, they get nothing if they wait for someone. Otherwise they pick
+  something up or start to eat.
+
+**Deadlock**
 - Each deadlock that's found is a circle of two or more diners, each reaching for something that
-  they need and the next one holds, with manners that never let go. Until the table is changed or
-  restarted, that circle stays, and nobody in it eats.
-- A circle that's reported as a livelock is never a deadlock.
-- Anyone that a diner is said to wait for holds something they need, or is asking the waiter for
-  it too and has been hungry at least as long.
+  they need and the next one holds, with manners that never let go. Every such circle is found.
+- Until the table is changed or restarted, that circle stays, and nobody in it eats.
+
+**Livelock**
+- Each livelock that's found is a circle of two or more hungry diners, each a rival of the next.
+  None of them is in any deadlock, and at least one is willing to let go, and has backed off three
+  times in this wait with no rival eating.
+- It's withdrawn as soon as someone comes, goes, or gets other manners or needs.
+- It's always found if a circle of polite diners have each backed off three times like that, and
+  each is on record as giving way to the next.
+
+**Starvation**
+- A diner is called starving just when they're hungry, have rivals, aren't named in a deadlock or a
+  livelock, and have had three meals for each rival counted against them.
+- A meal is counted against them just when a rival reaches its last bite during their present wait.
+  The count starts again when they lose a rival, and no change to the table adds to it.
+
+**Where the proofs stop.** The banner is given a notice of deadlock, livelock or starvation just
+when one is found. Nothing else is proved about what's drawn, or which change a key makes. The
+utensil that a diner reaches for next is proved to be one that they need and lack, but which one
+their manners choose is only tested.
 
 ## What's only tested
 
-- That every deadlock is found, and that every blocked diner gets an arrow.
-- When livelock and starvation are announced.
-- The longest waits, which are compared with an onlooker's count.
-- That each kind of manners does what the menu says, and each lesson shows what it promises.
-- The keys, and all the drawing, including the banner, the arrows and the chart.
+The arrows, the verdicts and the chart are compared with simple models after every tick and every
+change of generated dinners, in which diners come, go, and get other manners and needs.
+
+- That each circle is named just once.
+- That a livelock with a stubborn diner in it is found, and that a livelock stays announced for as
+  long as it goes on.
+- That the count toward starvation survives a change that takes no rival away.
+- That everyone gets their turn, each kind of manners does what the menu says, and each lesson shows
+  what it promises.
+- Which forks are laid and cleared when someone comes or goes.
+- The keys, and all the drawing, including the banner's names, the diners' labels, both ends of each
+  arrow, and the chart.
 
 Positions in lists and overflow of numbers are checked at run time wherever they aren't proved safe.
