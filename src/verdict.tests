@@ -1,3 +1,4 @@
+import ./diner { Appetite }
 import ./evening { AnyEvening }
 import ./helpers { AnyTable, all_is_well, guest, in_lockstep, ring, run }
 import ./manners { Manners }
@@ -31,6 +32,20 @@ test "a stubborn diner is in a livelock if two polite ones keep snatching their 
 
   run(edit dinner, 150)
   expect Verdict(dinner.diners) == Verdict { ..all_is_well, livelocks: [[1, 2]] }
+}
+
+test "a livelock isn't hidden by a rival who eats with something that it never gets to" {
+  var dinner = in_lockstep([
+    guest([1, 2, 3], :back_off),
+    guest([2, 1], :back_off),
+    guest([3], :wait, each(Appetite.all)),
+  ])
+
+  run(edit dinner, 11)
+  for _ in 0..100 {
+    dinner.tick()
+    expect Verdict(dinner.diners) == Verdict { ..all_is_well, livelocks: [[0, 1]] }
+  }
 }
 
 test "backing off for a random time ends the dance" {
