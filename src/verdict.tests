@@ -1,6 +1,6 @@
-import ./diner { Appetite }
+import ./diner { Appetite, Diner }
 import ./evening { AnyEvening }
-import ./helpers { AnyTable, all_is_well, guest, in_lockstep, ring, run }
+import ./helpers { AnyTable, ForkNumber, all_is_well, guest, in_lockstep, ring, run }
 import ./manners { Manners }
 import ./onlooker { Onlooker, rivals_of }
 import ./seating
@@ -45,6 +45,53 @@ test "a livelock isn't hidden by a rival who eats with something that it never g
   for _ in 0..100 {
     dinner.tick()
     expect Verdict(dinner.diners) == Verdict { ..all_is_well, livelocks: [[0, 1]] }
+  }
+}
+
+type Dance = pair | ring | one_stubborn | three_stubborn
+
+// In lockstep, none of them ever holds all of their forks.
+fn Dance.dancers(self) -> List<Diner> {
+  match self {
+    :pair => ring(2, :back_off)
+    :ring => ring(5, :back_off)
+    :one_stubborn => [guest([1, 2, 3], :back_off), guest([1, 2, 4], :back_off), guest([3, 2, 1])]
+    :three_stubborn => [
+      guest([5, 1]),
+      guest([3, 2, 4], :back_off),
+      guest([1, 2, 4]),
+      guest([3, 5], :back_off),
+      guest([4, 3]),
+    ]
+  }
+}
+
+test "a dance that never ends stays announced, whatever goes on at the rest of the table" (
+  dance: Dance,
+  others: AnyTable,
+  last_needs: [ForkNumber?; 5],
+) {
+  // The others have forks of their own, which a dancer may need too, after all of the rest.
+  var guests = dance.dancers()
+  for seat, edit dancer in guests {
+    if last_needs[seat] is some(number) { dancer.needs.push(fork(10 + number)) }
+  }
+
+  for other in others.dinner().diners {
+    guests.push(Diner { ..other, needs: other.needs.map(utensil => fork(10 + utensil.number)) })
+  }
+
+  var alone = in_lockstep(dance.dancers()), dinner = in_lockstep(guests)
+  run(edit alone, 30)
+  run(edit dinner, 30)
+  for _ in 0..60 {
+    alone.tick()
+    dinner.tick()
+    expected = Verdict(alone.diners).livelocks
+    expect not expected.is_empty() and alone.diners.all(diner => diner.meals == 0)
+
+    verdict = Verdict(dinner.diners)
+    expect verdict.livelocks.filter(circle => circle[0] < alone.diners.size) == expected
   }
 }
 
