@@ -54,7 +54,7 @@ rivals are the others who need any of the same utensils.
 **Livelock**
 - Each livelock that's found is a circle of two or more hungry diners, each a rival of the next.
   None of them is in any deadlock, and at least one is willing to let go, and has backed off three
-  times in this wait with no rival eating.
+  times in this wait with nobody eating with the utensil that they wanted next.
 - It's withdrawn as soon as someone comes, goes, or gets other manners or needs.
 - It's always found if a circle of polite diners have each backed off three times like that, and
   each is on record as giving way to the next.

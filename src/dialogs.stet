@@ -112,7 +112,7 @@ fn glossary() {
   define(
     "Livelock",
     Mood.yielding.style(),
-    "A circle that has backed off three times running, with no rival eating. "
+    "A circle that has backed off three times running, with no meal in its way. "
       + "Try teaching one of them to roll dice.",
   )
   define(

@@ -33,7 +33,7 @@ pub spec fn rivals_on_last_bite(diners: [Diner], seat: Int) -> Int {
 }
 
 // Someone who's willing to let go earns a courtesy just when they say "after you" over a utensil
-// that's taken, and loses them all when they stop being hungry or a rival eats.
+// that's taken, and loses them all when they stop being hungry or someone eats with that utensil.
 pub spec fn counts_courtesies(
   diners: [Diner],
   seat: Int,
@@ -42,13 +42,12 @@ pub spec fn counts_courtesies(
 ) -> Bool {
   diner = diners.get(seat) else return false
   if diner.manners is :wait | :reversed | :ordered { return true }
-  if not diner.is_hungry()
-      or any other in diners { other.activity is :eating(_) and other.shares_with(diner) } {
+  if not diner.is_hungry() { return after.courtesies == 0 }
+  wanted = diner.next_utensil() else return after.courtesies == before.courtesies
+  if any other in diners { other.held.has(wanted) and other.activity is :eating(_) } {
     after.courtesies == 0
   } else {
-    gives_way = diner.activity is :yielding
-      and diner.next_utensil() is some(wanted)
-      and any other in diners { other.held.has(wanted) }
+    gives_way = diner.activity is :yielding and any other in diners { other.held.has(wanted) }
     after.courtesies == before.courtesies + (if gives_way { 1 } else { 0 })
   }
 }
@@ -60,7 +59,7 @@ pub fn watch(diners: [Diner], seat: Size) -> Sightings {
     result.rival_meals == diners[seat].seen.rival_meals + rivals_on_last_bite(diners, seat)
   }
 
-  claim counts_courtesies(diners, seat, diners[seat].seen, result)
+  claim if has_single_holders(diners) { counts_courtesies(diners, seat, diners[seat].seen, result) }
 
   // Each courtesy is one "after you", from this diner or from whoever holds what they want.
   claim result.courtesies == 0
@@ -86,15 +85,14 @@ pub fn watch(diners: [Diner], seat: Size) -> Sightings {
   var seen = diner.seen
   seen.rival_meals += diners.count(other => other.is_on_last_bite() and other.shares_with(diner))
 
-  // Courtesy isn't fruitless if it lets a rival eat.
-  if diners.any(other => other.is_eating() and other.shares_with(diner)) {
-    seen.forget_courtesies()
-    return seen
-  }
-
   wanted = diner.next_utensil() else return seen
   other = holder(diners, wanted) else return seen
-  if diner.activity is :yielding {
+
+  // Courtesy isn't fruitless if it lets a rival eat. A meal that isn't in the diner's way says
+  // nothing about it.
+  if diners[other].is_eating() {
+    seen.forget_courtesies()
+  } else if diner.activity is :yielding {
     seen.courtesies += 1
     seen.gave_way_to = other
   } else if diner.manners.is_stubborn and diners[other].activity is :yielding {

@@ -173,14 +173,15 @@ fn company(diners: [Diner]) -> List<(Text, Manners, List<Utensil>)> {
 test "each polite diner in a livelock has backed off three times at this very table" (
   evening: AnyEvening,
 ) {
-  // By name, since the table last changed, and since they or a rival last ate.
+  // By name, since the table last changed, and since they ate or a rival's meal was in their way.
   var retreats = Map<Text, Int>()
   evening.play((before, step, diners) => {
     if company(diners) != company(before) or step is :change(:restart) { retreats.clear() }
     eaten_with = diners.filter(diner => diner.is_eating()).flat_map(diner => diner.needs)
     for diner in diners {
       if step is :tick and diner.activity is :yielding { retreats.increment(diner.name) }
-      if diner.needs.any(utensil => eaten_with.has(utensil)) { retreats[diner.name] = 0 }
+      is_behind_a_meal = diner.needs.get(diner.held.size) is some(next) and eaten_with.has(next)
+      if diner.is_eating() or is_behind_a_meal { retreats[diner.name] = 0 }
     }
 
     for circle in Verdict(diners).livelocks {
