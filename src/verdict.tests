@@ -111,6 +111,16 @@ test "backing off from a frozen circle isn't a livelock" {
   expect Verdict(dinner.diners) == Verdict { ..all_is_well, deadlocks: [[0, 1]] }
 }
 
+test "two who take turns at backing off from a frozen circle aren't in a livelock" {
+  var dinner =
+    in_lockstep([guest([1, 2]), guest([2, 1]), guest([3, 1], :back_off), guest([3, 1], :back_off)])
+  run(edit dinner, 2)
+  for _ in 0..100 {
+    dinner.tick()
+    expect Verdict(dinner.diners) == Verdict { ..all_is_well, deadlocks: [[0, 1]] }
+  }
+}
+
 test "a diner starves once their two rivals have finished six meals" {
   var dinner = in_lockstep([
     guest([1], :wait, :greedy),
