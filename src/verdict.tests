@@ -202,6 +202,46 @@ test "each polite diner in a livelock has backed off three times at this very ta
   })
 }
 
+// Returns the utensils that nobody's courtesy could free. Whoever holds one is eating, or is
+// stubborn and waiting for another of them.
+fn beyond_courtesy(diners: [Diner]) -> List<Utensil> {
+  var keepers = diners.filter(diner => diner.is_eating() or diner.manners.is_stubborn)
+  loop {
+    kept = keepers.flat_map(diner => diner.held)
+    size = keepers.size
+    keepers.retain(diner => {
+      diner.is_eating() or (diner.next_utensil() is some(next) and kept.has(next))
+    })
+
+    if keepers.size == size { return kept }
+  }
+}
+
+test "courtesy is never blamed for a wait that a deadlock or a meal is causing" (
+  drawn: AnyTable,
+  everyone: Manners?,
+) {
+  // The first two freeze at once, or else take turns to eat, with a fork that the others may need.
+  first_two = [guest([1, 7]), guest(if each(true, false) { [7, 1] } else { [1, 7] })]
+  var dinner = in_lockstep(first_two + drawn.dinner(everyone).diners)
+
+  // How many times running each has backed off from something that courtesy could have freed.
+  var retreats = List.filled(dinner.diners.size, 0)
+  for _ in 0..80 {
+    dinner.tick()
+    kept = beyond_courtesy(dinner.diners)
+    for seat, diner in dinner.diners {
+      if diner.activity is :yielding and diner.next_utensil() is some(wanted) {
+        retreats[seat] = if kept.has(wanted) { 0 } else { retreats[seat] + 1 }
+      }
+    }
+
+    for circle in Verdict(dinner.diners).livelocks {
+      expect circle.all(seat => dinner.diners[seat].manners.is_stubborn or retreats[seat] >= 3)
+    }
+  }
+}
+
 // This is what the help page says that starvation means.
 test "a starving diner has waited through three meals for each of their present rivals" (
   evening: AnyEvening,
