@@ -27,6 +27,8 @@
 - The waiter lets someone go out of turn if they need nothing that an earlier customer does, and has
   no say over diners with other manners.
 - A stubborn diner can be part of a livelock, if polite ones keep snatching what they want.
+- Backing off from a stubborn diner who's stuck behind a meal or a deadlock starts the count toward
+  a livelock again. A meal or a deadlock that isn't in a diner's way makes no difference to it.
 - Someone who's stuck behind a circle isn't named as part of it. Someone who's in one isn't also
   called starving.
 - A diner whose manners or needs change puts everything down. A meal that this cuts short doesn't

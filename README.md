@@ -54,10 +54,12 @@ rivals are the others who need any of the same utensils.
 **Livelock**
 - Each livelock that's found is a circle of two or more hungry diners, each a rival of the next.
   None of them is in any deadlock, and at least one is willing to let go, and has backed off three
-  times in this wait with nobody eating with the utensil that they wanted next.
+  times running in this wait.
+- That count starts again when someone eats with the utensil that they want next, or when they back
+  off from a diner who's in a deadlock.
 - It's withdrawn as soon as someone comes, goes, or gets other manners or needs.
-- It's always found if a circle of polite diners have each backed off three times like that, and
-  each is on record as giving way to the next.
+- It's always found if a circle of polite diners have each backed off three times running, and each
+  is on record as giving way to the next.
 
 **Starvation**
 - A diner is called starving just when they're hungry, have rivals, aren't named in a deadlock or a
@@ -76,8 +78,9 @@ The arrows, the verdicts and the chart are compared with simple models after eve
 change of generated dinners, in which diners come, go, and get other manners and needs.
 
 - That each circle is named just once.
-- That a livelock with a stubborn diner in it is found, and that a livelock stays announced for as
-  long as it goes on.
+- That a livelock with a stubborn diner in it is found, and that one that never ends
+  stays announced, whatever goes on at the rest of the table.
+- Which other retreats from a stubborn diner count toward a livelock.
 - That the count toward starvation survives a change that takes no rival away.
 - That everyone gets their turn, each kind of manners does what the menu says, and each lesson shows
   what it promises.

@@ -112,8 +112,8 @@ fn glossary() {
   define(
     "Livelock",
     Mood.yielding.style(),
-    "A circle that has backed off three times running, with no meal in its way. "
-      + "Try teaching one of them to roll dice.",
+    "A circle that has backed off three times running, with no meal or deadlock in its way. "
+      + "Try teaching one to roll dice.",
   )
   define(
     "Starvation",

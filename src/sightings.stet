@@ -32,8 +32,9 @@ pub spec fn rivals_on_last_bite(diners: [Diner], seat: Int) -> Int {
     .count(other => are_rivals(diners, seat, other) and diners[other].activity is :eating(1))
 }
 
-// Someone who's willing to let go earns a courtesy just when they say "after you" over a utensil
+// Someone who's willing to let go earns a courtesy only when they say "after you" over a utensil
 // that's taken, and loses them all when they stop being hungry or someone eats with that utensil.
+// Giving way to a stubborn diner may lose them too, depending on what that diner is waiting for.
 pub spec fn counts_courtesies(
   diners: [Diner],
   seat: Int,
@@ -48,7 +49,9 @@ pub spec fn counts_courtesies(
     after.courtesies == 0
   } else {
     gives_way = diner.activity is :yielding and any other in diners { other.held.has(wanted) }
+    is_refused = any other in diners { other.held.has(wanted) and other.manners.is_stubborn }
     after.courtesies == before.courtesies + (if gives_way { 1 } else { 0 })
+      or (gives_way and is_refused and after.courtesies == 0)
   }
 }
 
@@ -60,6 +63,19 @@ pub fn watch(diners: [Diner], seat: Size) -> Sightings {
   }
 
   claim if has_single_holders(diners) { counts_courtesies(diners, seat, diners[seat].seen, result) }
+
+  // Backing off from a frozen circle never counts toward a livelock.
+  claim every circle: List<Size> {
+    every other in circle {
+      if has_single_holders(diners)
+          and is_deadlock(diners, circle)
+          and diners[seat].activity is :yielding
+          and diners[seat].next_utensil() is some(wanted)
+          and diners[other].held.has(wanted) {
+        result.courtesies == 0
+      }
+    }
+  }
 
   // Each courtesy is one "after you", from this diner or from whoever holds what they want.
   claim result.courtesies == 0
@@ -88,9 +104,10 @@ pub fn watch(diners: [Diner], seat: Size) -> Sightings {
   wanted = diner.next_utensil() else return seen
   other = holder(diners, wanted) else return seen
 
-  // Courtesy isn't fruitless if it lets a rival eat. A meal that isn't in the diner's way says
+  // Courtesy isn't to blame if a meal or a deadlock is in the diner's way. One elsewhere says
   // nothing about it.
-  if diners[other].is_eating() {
+  if diners[other].is_eating()
+      or (diner.activity is :yielding and leads_to_meal_or_deadlock(diners, other)) {
     seen.forget_courtesies()
   } else if diner.activity is :yielding {
     seen.courtesies += 1
