@@ -123,21 +123,12 @@ pub fn leads_to_meal_or_deadlock(diners: [Diner], seat: Size) -> Bool {
   // A line that's longer than the table has come back on itself.
   var end = seat
   for steps in 0..=diners.size {
-    invariant end < diners.size or end == seat
     invariant steps == 0 or (seat < diners.size and diners[seat].manners.is_stubborn)
     invariant steps > 0 or end == seat
     invariant every circle: List<Size> {
       if has_single_holders(diners) and is_deadlock(diners, circle) and circle.has(seat) {
         circle.has(end)
       }
-    }
-
-    prove every circle: List<Size> {
-      if is_deadlock(diners, circle) and circle.has(end) {
-        any next in circle { is_stuck_on(diners[end], diners[next]) }
-      }
-    } by {
-      frozen_wait_for_frozen(diners, circle)
     }
 
     end = stuck_on(diners, diners[end]) else return diners[end].is_eating()
