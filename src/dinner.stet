@@ -192,8 +192,8 @@ fn Dinner.is_kept_in_line(self, seat: Size) -> Bool {
   false
 }
 
-// The chart has the same names and numbers, a wait that was going on still is, and no meal has been
-// added to those that count toward starvation.
+// The chart has the same names and numbers, a wait that was going on still is, and nothing has been
+// added to the counts toward starvation and livelock.
 pub spec fn keeps_records(before: [Diner], after: [Diner]) -> Bool {
   after.size == before.size and every seat, diner in before {
     after[seat].name == diner.name
@@ -203,6 +203,7 @@ pub spec fn keeps_records(before: [Diner], after: [Diner]) -> Bool {
       and (after[seat].is_hungry() or not diner.is_hungry())
       and (after[seat].seen.rival_meals == diner.seen.rival_meals
         or after[seat].seen.rival_meals == 0)
+      and (after[seat].seen.courtesies == diner.seen.courtesies or after[seat].seen.courtesies == 0)
   }
 }
 
@@ -224,6 +225,7 @@ pub proof fn verdicts_apply(dinner: Dinner) {
 
 pub fn Dinner.teach(edit self, seat: Size, manners: Manners) {
   claim keeps_records(old @diners, @diners)
+  claim @diners[seat].manners == manners
   claim old @diners[seat].manners == manners or has_no_courtesies(@diners)
 
   if @diners[seat].manners == manners { return }
@@ -240,6 +242,7 @@ pub fn Dinner.set_appetite(edit self, seat: Size, appetite: Appetite) {
 
 pub fn Dinner.set_needs(edit self, seat: Size, take needs: List<Utensil>) {
   claim keeps_records(old @diners, @diners)
+  claim @diners[seat].needs == old needs
   claim old @diners[seat].needs == @diners[seat].needs or has_no_courtesies(@diners)
   claim every a in 0..@diners.size {
     every b in 0..@diners.size {
