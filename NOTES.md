@@ -5,6 +5,14 @@
   running dinner can't show, so they're announced after a few rounds and withdrawn if they end.
 - Nor does it say whether someone is still starving once a rival has gone. That may have cured them,
   so the starvation has to show itself again.
+- Should a livelock need more than three retreats each? Polite diners who crowd round the same
+  utensils can be named for a moment, even if they take things in the same order and so can't dance
+  for ever. A higher bar would make that rarer, and every true livelock slower to appear.
+- Should `p` end a lesson, as other changes do? The hint stays, so lesson 8 in lockstep freezes at
+  once under "All seems well".
+- Should lesson 5 say that dice aren't fair? It shows starvation about a tenth of the time.
+- Should the banner wrap? At 80 columns it cuts off a circle of eight, and any circle after that.
+- Should arrows go over utensils? In lesson 7, one can seem to start from the spoon.
 
 ## Rules that must always hold
 1. A utensil has at most one holder.
@@ -17,7 +25,7 @@
 6. The chart shows each diner's true meals and longest wait, including a wait that hasn't ended.
 7. A livelock names only hungry diners, and none who's in a deadlock.
 8. Only a hungry diner is called starving, and only once this wait has seen their present rivals
-   finish three times as many meals as there are rivals.
+   reach the last bite of three times as many meals as there are rivals.
 
 ## Other rules
 
@@ -38,7 +46,8 @@
 - A newcomer sits on the selected diner's right, and copies their manners and appetite. They share a
   fork with each neighbour, and need any spoon or knife that everyone else needs. Someone who joins
   a lone diner needs just what that diner does.
-- When a diner leaves, their neighbours close the gap and share a fork. The last diner can't leave.
+- When a diner who shared a fork with each neighbour leaves, those two close the gap and share one.
+  Otherwise nobody's needs change. The last diner can't leave.
 - A new need goes on the right of a diner's others. Someone who needs nothing eats without waiting,
   and a utensil that nobody needs is cleared away.
 - There's no limit on diners or utensils. In a crowd, labels shrink to initials, the chart scrolls,

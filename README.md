@@ -67,8 +67,9 @@ rivals are the others who need any of the same utensils.
 - A meal is counted against them just when a rival reaches its last bite during their present wait.
   The count starts again when they lose a rival, and no change to the table adds to it.
 
-**Where the proofs stop.** The banner is given a notice of deadlock, livelock or starvation just
-when one is found. Nothing else is proved about what's drawn, or which change a key makes. The
+**Where the proofs stop.** Only a deadlock is proved to last. A livelock or starvation may end by
+itself just after it's announced. The banner is given a notice of deadlock, livelock or starvation
+just when one is found. Nothing else is proved about what's drawn, or which change a key makes. The
 utensil that a diner reaches for next is proved to be one that they need and lack, but which one
 their manners choose is only tested.
 
@@ -78,9 +79,10 @@ The arrows, the verdicts and the chart are compared with simple models after eve
 change of generated dinners, in which diners come, go, and get other manners and needs.
 
 - That each circle is named just once.
-- That a livelock with a stubborn diner in it is found, and that one that never ends
-  stays announced, whatever goes on at the rest of the table.
-- Which other retreats from a stubborn diner count toward a livelock.
+- That a livelock with a stubborn diner in it is found, and that a livelock stays announced whatever
+  goes on out of its way. Both are tried on a few chosen livelocks, beside generated tables.
+- That backing off from a stubborn diner counts toward a livelock, unless that diner is stuck behind
+  a meal or a deadlock.
 - That the count toward starvation survives a change that takes no rival away.
 - That everyone gets their turn, each kind of manners does what the menu says, and each lesson shows
   what it promises.
