@@ -1,18 +1,10 @@
 # Notes
 
 ## Open questions
-- SPEC.md defines deadlock, but not livelock or starvation. Both really mean "for ever", which a
-  running dinner can't show, so they're announced after a few rounds and withdrawn if they end.
-- Nor does it say whether someone is still starving once a rival has gone. That may have cured them,
-  so the starvation has to show itself again.
-- Should a livelock need more than three retreats each? Polite diners who crowd round the same
-  utensils can be named for a moment, even if they take things in the same order and so can't dance
-  for ever. A higher bar would make that rarer, and every true livelock slower to appear.
 - Should `p` end a lesson, as other changes do? The hint stays, so lesson 8 in lockstep freezes at
   once under "All seems well".
 - Should lesson 5 say that dice aren't fair? It shows starvation about a tenth of the time.
 - Should the banner wrap? At 80 columns it cuts off a circle of eight, and any circle after that.
-- Should arrows go over utensils? In lesson 7, one can seem to start from the spoon.
 
 ## Rules that must always hold
 1. A utensil has at most one holder.

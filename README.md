@@ -26,6 +26,11 @@ To begin, watch the first table freeze. Then press `m`, choose "backs off" and p
 polite diner thaws the circle. Now press `m`, `e` and `r` to make everyone that polite and start
 again, and nobody eats at all.
 
+Livelock and starvation both mean "for ever", which a running dinner can't show. So they go by rules
+of thumb, three retreats running and three meals for each rival, and are withdrawn if they end.
+Polite diners who crowd round the same utensils can be named for a moment, even where their dance
+would end by itself.
+
 ## What's proved
 
 These hold at any table, with any manners, and through any change made during dinner. A diner's
