@@ -1,6 +1,8 @@
+import ./dinner { Dinner }
 import ./helpers { guest, in_lockstep, run }
 import ./player { Player, down, escape }
 import ./seating
+import ./utensil { fork }
 
 test "each kind of trouble is announced by its own name, and no other" {
   circle = "Arendt → Bacon → Cicero → Diotima → Erasmus → Arendt"
@@ -91,4 +93,57 @@ test "a livelock comes back under the right names after the seats have shifted" 
 test "the selected diner is described" {
   player = Player("...{down}")
   expect player.sees("Bacon · left first · normal eater · needs Ψ2 Ψ3 · waits for Cicero")
+}
+
+// Returns the lines of a notice on the screen, without its title. Those that carry a notice on are
+// indented further than any other.
+fn notice_lines(screen: Str, title: Str) -> List<Text> {
+  rows = screen.lines()
+  badge = "  {title}  "
+  first = rows.find_where(row => row.starts_with(badge)) else return []
+  var lines: List<Text> = [rows[first].trim_prefix(badge)]
+  for row in rows[first + 1..] {
+    if not row.starts_with("   ") { break }
+    lines.push(row.trim())
+  }
+
+  lines
+}
+
+fn Player.reads(self, title: Str) -> List<Text> { notice_lines(@frame.text(), title) }
+
+test "a circle of eight is named in full, over two lines" {
+  (lesson, steps, title, why) =
+    each(("1", 5, "DEADLOCK", "A frozen circle"), ("2", 30, "LIVELOCK", "Endless politeness"))
+  player = Player(" {lesson}aaar" + ".".repeat(steps))
+  lines = player.reads(title)
+  expect lines.join(" ")
+    == "Arendt → Foot → Gargi → Hypatia → Bacon → Cicero → Diotima → Erasmus → Arendt"
+  expect lines.size == 2 and player.sees("{lines[1]}\n {why}")
+}
+
+// A circle of this size who take left first, and a pair with two forks of their own.
+fn circle_and_pair(size: Size) -> Dinner {
+  var guests = seating.round_table(size + 2, :wait)
+  guests[size - 1].needs = [fork(size), fork(1)]
+  guests[size + 1].needs = [fork(size + 2), fork(size + 1)]
+  in_lockstep(guests)
+}
+
+test "a long circle doesn't hide a second one" {
+  player = Player.at_table(circle_and_pair(8), ".....")
+  expect player.reads("DEADLOCK").join(" ")
+    == "Arendt → Bacon → Cicero → Diotima → Erasmus → Foot → Gargi → Hypatia → Arendt, "
+      + "and Iqbal → James → Iqbal"
+}
+
+test "those of a circle of forty who don't fit on three lines are counted" {
+  (player, total, circles) = each(
+    (Player(" 1{"a".repeat(35)}r....."), 40, ""),
+    (Player.at_table(circle_and_pair(40), "....."), 42, " (2 circles in all)"),
+  )
+
+  lines = player.reads("DEADLOCK")
+  named = lines.join(" ").count("→") + 1
+  expect lines.size == 3 and lines[2].ends_with("… and {total - named} more{circles}")
 }

@@ -1,7 +1,8 @@
 // Someone at the keyboard of the whole program, with no terminal.
 import extra/term_ui as ui
 import extra/tui { Frame }
-import ./app { App }
+import ./app { App, at_own_table }
+import ./dinner { Dinner }
 import ./view
 
 pub const up = "\x1b[A"
@@ -14,6 +15,14 @@ pub type Player { pub app: App, pub session: ui.Session, pub frame: Frame }
 // Starts the program, and presses these keys.
 pub fn Player.new(keys: Str, size: (Size, Size) = (80, 24)) -> Player {
   var player = Player { app: App.new(), session: ui.Session.new(size), frame: Frame.new((0, 0)) }
+  player.press(keys)
+  player
+}
+
+// Starts the program at this table, and presses these keys.
+pub fn Player.at_table(take dinner: Dinner, keys: Str) -> Player {
+  var player = Player("")
+  player.app = at_own_table(dinner)
   player.press(keys)
   player
 }
