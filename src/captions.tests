@@ -1,5 +1,6 @@
+import random
 import ./dinner { Dinner }
-import ./helpers { guest, in_lockstep, run }
+import ./helpers { guest, in_lockstep, ring, run }
 import ./player { Player, down, escape }
 import ./seating
 import ./utensil { fork }
@@ -146,4 +147,119 @@ test "those of a circle of forty who don't fit on three lines are counted" {
   lines = player.reads("DEADLOCK")
   named = lines.join(" ").count("→") + 1
   expect lines.size == 3 and lines[2].ends_with("… and {total - named} more{circles}")
+}
+
+type CircleSize = Int where 2 <= it <= 30
+type CircleSizes = List<CircleSize> where it.size <= 4
+type Headcount = Int where 0 <= it <= 40
+type Columns = Int where 80 <= it <= 160
+
+data AnyTrouble {
+  deadlocks: CircleSizes,
+  livelocks: CircleSizes,
+  starving: Headcount,
+  untroubled: Headcount,
+  seed: u64,
+}
+
+// Deals the seats out at random. At a large table, most names have a space in them.
+fn AnyTrouble.deal(self) -> (List<Diner>, Verdict) {
+  size = @deadlocks.sum() + @livelocks.sum() + @starving + @untroubled + 1
+  var seats: List<Size> = List.filled_by(size, seat => seat), dice = random.new(@seed)
+  dice.shuffle(edit seats)
+  deadlocks = @deadlocks.map(count => seats.split_off(seats.size - count))
+  livelocks = @livelocks.map(count => seats.split_off(seats.size - count))
+  (seating.round_table(size, :wait), Verdict { deadlocks, livelocks, starving: seats[..@starving] })
+}
+
+fn banner(diners: [Diner], verdict: Verdict, columns: Size) -> Text {
+  var session = ui.Session.new((columns, 24))
+  session
+    .render((edit provider) => with ui.View = edit provider { announce(diners, verdict) })
+    .text()
+}
+
+// Each notice's title, what it would say on one endless line, and how many circles it's about.
+fn in_full(diners: [Diner], verdict: Verdict) -> List<(Text, Text, Size)> {
+  var found = List<(Text, Text, Size)>()
+  for (title, circles) in [("DEADLOCK", verdict.deadlocks), ("LIVELOCK", verdict.livelocks)] {
+    closed = circles.map(circle => (circle + [circle[0]]).map(seat => copy diners[seat].name))
+    found.push((title, closed.map(circle => circle.join(" → ")).join(", and "), circles.size))
+  }
+
+  found + [("STARVATION", verdict.starving.map(seat => copy diners[seat].name).join(", "), 0)]
+}
+
+fn names_in(text: Str) -> List<Text> {
+  parts = text.replace(", and", ",").replace("→", ",")
+  parts.split(',').filter(part => not part.is_blank()).map(part => copy part.trim())
+}
+
+test "everyone in trouble is named whole or counted, and nobody else is" (
+  trouble: AnyTrouble,
+  columns: Columns,
+) {
+  (diners, verdict) = trouble.deal()
+  screen = banner(diners, verdict, columns)
+  for (title, whole, circles) in in_full(diners, verdict) {
+    lines = notice_lines(screen, title)
+    read = lines.join(" ")
+    (listed, ending) = read.cut_text(" …")
+    shown = lines.flat_map(line => names_in(line.cut_text("…").0))
+    expect whole.starts_with(listed) and shown == names_in(whole).first_items(shown.size)
+
+    more = Set.of(names_in(whole)).size - Set.of(shown).size
+    in_all = if circles > 1 { " ({circles} circles in all)" } else { "" }
+    expect if more == 0 { read == whole } else { ending == some(" and {more} more{in_all}") }
+  }
+}
+
+test "a notice takes the lines that it needs, up to three, and leaves out no name that would fit" (
+  trouble: AnyTrouble,
+  columns: Columns,
+) {
+  (diners, verdict) = trouble.deal()
+  screen = banner(diners, verdict, columns)
+  for (title, whole, _) in in_full(diners, verdict) {
+    lines = notice_lines(screen, title)
+    room = columns - "  {title}  ".size
+    expect lines.size <= 3 and (lines.size <= 1) == (whole.char_count() <= room)
+
+    read = lines.join(" ")
+    (listed, some(ending)) = read.cut_text(" …") else continue
+    expect lines.size == 3
+
+    // There's no room for the next name, nor for all of the rest in place of the ending.
+    spare = room - lines[2].char_count()
+    rest = whole.trim_prefix(listed)
+    next = names_in(rest)[0]
+    expect "{rest.cut_text(next).0}{next}".char_count() > spare
+    expect rest.char_count() > spare + " …{ending}".char_count()
+  }
+}
+
+test "the selected diner, every notice and the keys stay on the screen with all three troubles" {
+  // Two circles of forty, and thirty who each starve between two greedy eaters.
+  var guests = ring(40, :wait)
+  for seat in 0..40 {
+    guests.push(guest([41 + seat, 41 + (seat + 1) % 40], :back_off))
+  }
+
+  for left in 100..190 by 3 {
+    guests.push(guest([left], :wait, :greedy))
+    guests.push(guest([left + 1, left + 2], :wait, :greedy))
+    guests.push(guest([left, left + 1], :all_or_none))
+  }
+
+  for seat, named in seating.round_table(guests.size, :wait) { guests[seat].name = named.name }
+  var dinner = in_lockstep(guests)
+  run(edit dinner, 60)
+
+  player = Player.at_table(dinner, " ")
+  expect ["DEADLOCK", "LIVELOCK", "STARVATION"].all(title => player.reads(title).size == 3)
+  screen = player.frame.text()
+  rows = screen.lines()
+  expect rows[0].contains("Table Manners") and player.sees("Longest wait")
+  expect rows[12].starts_with(" Arendt · left first") and rows[13].starts_with("  DEADLOCK")
+  expect rows[22].ends_with("? help") and rows[23].ends_with("q quit")
 }
