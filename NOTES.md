@@ -4,7 +4,6 @@
 - Should `p` end a lesson, as other changes do? The hint stays, so lesson 8 in lockstep freezes at
   once under "All seems well".
 - Should lesson 5 say that dice aren't fair? It shows starvation about a tenth of the time.
-- Should the banner wrap? At 80 columns it cuts off a circle of eight, and any circle after that.
 
 ## Rules that must always hold
 1. A utensil has at most one holder.
@@ -18,6 +17,8 @@
 7. A livelock names only hungry diners, and none who's in a deadlock.
 8. Only a hungry diner is called starving, and only once this wait has seen their present rivals
    reach the last bite of three times as many meals as there are rivals.
+9. Everyone in a deadlock, a livelock or starvation is either named in its notice or counted in its
+   "N more", and nobody else is.
 
 ## Other rules
 
@@ -43,8 +44,10 @@
 - A new need goes on the right of a diner's others. Someone who needs nothing eats without waiting,
   and a utensil that nobody needs is cleared away.
 - There's no limit on diners or utensils. In a crowd, labels shrink to initials, the chart scrolls,
-  and utensils and arrows that have no room are left out of the picture. The banner cuts off the
-  names that don't fit on its line.
+  and utensils and arrows that have no room are left out of the picture.
+- A notice of trouble wraps to three lines at most, under its first name, and never inside a name.
+  If that isn't enough, it shows the names that fit and ends "… and N more", with "(K circles in
+  all)" if there are several. The picture and the chart give up the room, and nothing else does.
 - An arrow has the colour of the diner who waits. A utensil may cover some of it, but not its head.
 - A lesson always starts with the same dice. A restart keeps rolling them, and clears the chart.
 - Opening a lesson replaces the table, and nothing is saved.

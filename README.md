@@ -74,9 +74,9 @@ rivals are the others who need any of the same utensils.
 
 **Where the proofs stop.** Only a deadlock is proved to last. A livelock or starvation may end by
 itself just after it's announced. The banner is given a notice of deadlock, livelock or starvation
-just when one is found. Nothing else is proved about what's drawn, or which change a key makes. The
-utensil that a diner reaches for next is proved to be one that they need and lack, but which one
-their manners choose is only tested.
+just when one is found, and its names are laid out on three lines at most. Nothing else is proved
+about what's drawn, or which change a key makes. The utensil that a diner reaches for next is proved
+to be one that they need and lack, but which one their manners choose is only tested.
 
 ## What's only tested
 
@@ -92,7 +92,9 @@ change of generated dinners, in which diners come, go, and get other manners and
 - That everyone gets their turn, each kind of manners does what the menu says, and each lesson shows
   what it promises.
 - Which forks are laid and cleared when someone comes or goes.
-- The keys, and all the drawing, including the banner's names, the diners' labels, both ends of each
-  arrow, and the chart.
+- That everyone in trouble is named whole in its notice or counted in "… and N more", and nobody
+  else is. This is read back from generated banners of 80 to 160 columns.
+- The keys, and the rest of the drawing, including the diners' labels, both ends of each arrow, and
+  the chart.
 
 Positions in lists and overflow of numbers are checked at run time wherever they aren't proved safe.

@@ -3,28 +3,37 @@ import extra/term_ui as ui
 import extra/tui { Run, Style }
 import ./diner { Diner }
 import ./mood { Mood }
+import ./roll_call { RollCall }
 import ./verdict { Verdict }
 import ./waiting
 
-data Notice { title: Text, mood: Mood, who: Text, why: Text }
+// `who` has an item for each line.
+data Notice { title: Text, mood: Mood, who: List<Text>, why: Text }
 
-// Every kind of trouble gets a line. If there's only one, the second line explains it.
+// Every kind of trouble gets a notice. If there's only one, the line below explains it.
 pub fn announce(diners: [Diner], verdict: Verdict) {
-  all = notices(diners, verdict)
-  for notice in all {
-    badge = Run {
-      text: " {notice.title} ",
-      style: Style { color: notice.mood.color, reverse: true, bold: true },
+  ui.with_size(height: :fit, (columns, _) => {
+    all = notices(diners, verdict, columns)
+    for notice in all { notice.show() }
+    if all is [only] { ui.label(" {only.why}") }
+  })
+}
+
+fn Notice.show(self) {
+  badge = Run { text: " {@title} ", style: Style { color: @mood.color, reverse: true, bold: true } }
+  for row, line in @who {
+    margin: List<Run> = if row == 0 {
+      [plain(" "), badge, plain(" ")]
+    } else {
+      [plain(" ".repeat(indent(@title)))]
     }
 
-    ui.styled_text(
-      [plain(" "), badge, Run { text: " {notice.who}", style: notice.mood.style() }],
-      wraps: false,
-    )
+    ui.styled_text(margin + [Run { text: line, style: @mood.style() }], wraps: false)
   }
-
-  if all is [only] { ui.label(" {only.why}") }
 }
+
+// The column where a notice's names start on each line, which is two spaces after its title.
+fn indent(title: Str) -> Int { title.size + 4 }
 
 fn plain(take text: Text) -> Run { Run { text, style: Style {} } }
 
@@ -32,7 +41,7 @@ spec fn has_title(shown: [Notice], title: Str) -> Bool {
   any notice in shown { notice.title == title }
 }
 
-fn notices(diners: [Diner], verdict: Verdict) -> List<Notice> {
+fn notices(diners: [Diner], verdict: Verdict, columns: Size) -> List<Notice> {
   claim has_title(result, "DEADLOCK") == not verdict.deadlocks.is_empty()
   claim has_title(result, "LIVELOCK") == not verdict.livelocks.is_empty()
   claim has_title(result, "STARVATION") == not verdict.starving.is_empty()
@@ -42,7 +51,7 @@ fn notices(diners: [Diner], verdict: Verdict) -> List<Notice> {
     found.push(Notice {
       title: "DEADLOCK",
       mood: :frozen,
-      who: name_circles(diners, verdict.deadlocks),
+      who: name_circles(diners, verdict.deadlocks).lines(columns - indent("DEADLOCK")),
       why: "A frozen circle: each waits for the next, and none of them will let go.",
     })
   }
@@ -51,7 +60,7 @@ fn notices(diners: [Diner], verdict: Verdict) -> List<Notice> {
     found.push(Notice {
       title: "LIVELOCK",
       mood: :yielding,
-      who: name_circles(diners, verdict.livelocks),
+      who: name_circles(diners, verdict.livelocks).lines(columns - indent("LIVELOCK")),
       why: "Endless politeness: utensils go up and down, but none of them gets to eat.",
     })
   }
@@ -60,7 +69,8 @@ fn notices(diners: [Diner], verdict: Verdict) -> List<Notice> {
     found.push(Notice {
       title: "STARVATION",
       mood: :starving,
-      who: names(diners, verdict.starving).join(", "),
+      who: roll_call.of_diners(names(diners, verdict.starving))
+        .lines(columns - indent("STARVATION")),
       why: "Still hungry, while rivals for the same utensils eat again and again.",
     })
   }
@@ -74,15 +84,15 @@ fn all_clear(diners: [Diner]) -> Notice {
   Notice {
     title: "DINING",
     mood: :eating,
-    who: "{eating} eating, {hungry} hungry, {diners.size - eating - hungry} thinking",
+    who: ["{eating} eating, {hungry} hungry, {diners.size - eating - hungry} thinking"],
     why: "{diners.sum(diner => diner.meals).with_noun("meal", "meals")} so far.",
   }
 }
 
 fn names(diners: [Diner], seats: [Size]) -> List<Text> { seats.map(seat => diners[seat].name) }
 
-fn name_circles(diners: [Diner], circles: [List<Size>]) -> Text {
-  circles.map(circle => names(diners, circle + [circle[0]]).join(" → ")).join(", and ")
+fn name_circles(diners: [Diner], circles: [List<Size>]) -> RollCall {
+  roll_call.of_circles(circles.map(circle => names(diners, circle)))
 }
 
 // The utensils that they hold are highlighted.

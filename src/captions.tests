@@ -23,7 +23,7 @@ test "one kind of trouble doesn't hide another" {
   var dinner =
     in_lockstep([guest([1, 2]), guest([2, 1]), guest([3, 4], :back_off), guest([4, 3], :back_off)])
   run(edit dinner, 20)
-  shown = notices(dinner.diners, Verdict(dinner.diners))
+  shown = notices(dinner.diners, Verdict(dinner.diners), 80)
   expect shown.map(notice => notice.title) == ["DEADLOCK", "LIVELOCK"]
 }
 
@@ -46,8 +46,8 @@ test "the banner names every frozen circle" {
   for seat, name in ["Foot", "Kant", "Mill", "Vico"] { guests[seat].name = name }
   var dinner = in_lockstep(guests)
   run(edit dinner, 3)
-  expect notices(dinner.diners, Verdict(dinner.diners)) is [only]
-    and only.who == "Foot → Mill → Foot, and Kant → Vico → Kant"
+  expect notices(dinner.diners, Verdict(dinner.diners), 80) is [only]
+    and only.who == ["Foot → Mill → Foot, and Kant → Vico → Kant"]
 }
 
 test "the livelock banner goes at once if someone comes, goes, or gets other manners or needs" {
@@ -86,9 +86,9 @@ test "a livelock comes back under the right names after the seats have shifted" 
   if each(true, false) { dinner.welcome(0, guest([4])) } else { dinner.dismiss(0) }
   expect Verdict(dinner.diners).livelocks.is_empty()
   run(edit dinner, 12)
-  expect notices(dinner.diners, Verdict(dinner.diners)) is [only]
+  expect notices(dinner.diners, Verdict(dinner.diners), 80) is [only]
     and only.title == "LIVELOCK"
-    and only.who == "Kant → Mill → Kant"
+    and only.who == ["Kant → Mill → Kant"]
 }
 
 test "the selected diner is described" {

@@ -1,6 +1,7 @@
 import ./dinner { Dinner }
 import ./helpers { in_lockstep, ring, run }
 import ./lessons { Lesson }
+import ./player { Player }
 import ./seating
 import ./utensil { fork }
 import ./verdict { Verdict }
@@ -173,4 +174,10 @@ test "a small window shows every arrow of a circle of up to twenty" {
   var dinner = in_lockstep(ring(size, each(:wait, :reversed)))
   run(edit dinner, 3)
   expect arrowheads(picture_of(dinner)).size == size
+}
+
+test "those arrows are still shown when the notice has taken rows from the picture" {
+  size = each(7..=20)
+  player = Player.at_table(in_lockstep(seating.round_table(size, each(:wait, :reversed))), "...")
+  expect arrowheads(player.frame).size == size
 }

@@ -39,6 +39,7 @@ fn main() {
   terminal.add("1{"a".repeat(295)}r".bytes)
   wait_for(terminal, edit screen, "296/300")
   wait_for(terminal, edit screen, "DEADLOCK  Arendt → Foot")
+  wait_for(terminal, edit screen, "Zeno … and 278 more")
   terminal.add("m{"\x1b[B".repeat(6)}e".bytes)
   wait_for(terminal, edit screen, "asks waiter · normal eater")
   wait_for(terminal, edit screen, "DINING")
