@@ -77,3 +77,18 @@ test "the README's first experiment" {
   player.watch_for(4s)
   expect player.sees("LIVELOCK")
 }
+
+test "changing the pace ends the lesson, until it's opened again" {
+  var player = Player(" 8pr......")
+  expect player.sees("Your own table") and player.sees("tick 6 · lockstep")
+  expect player.sees("Changes take effect at once.") and not player.sees("All seems well")
+  expect player.sees("DEADLOCK  Arendt → Bacon → Cicero → Arendt")
+
+  var switched_back = copy player
+  switched_back.press("p")
+  expect switched_back.sees("Your own table") and switched_back.sees("tick 6 · natural")
+
+  player.press("8")
+  expect player.sees("8. It worked yesterday") and player.sees("All seems well")
+  expect player.sees("tick 0 · natural")
+}
