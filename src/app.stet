@@ -26,6 +26,8 @@ pub type App {
 }
   claim @selected < @dinner.diners.size
   claim @speed < speeds.size
+  // A lesson is only ever shown at its own pace.
+  claim if @lesson is some(lesson) { @dinner.timing.pace == lesson.pace }
 
 pub fn App.new() -> App { App { lesson: :deadlock, dinner: Lesson.deadlock.dinner() } }
 

@@ -1,4 +1,9 @@
-import ./player { Player, down, up }
+import ./diner { Appetite }
+import ./dinner { Dinner }
+import ./manners { Manners }
+import ./player { Player, down, escape, up }
+import ./timing { Pace }
+import ./utensil { Utensil }
 
 test "dinner runs by itself, faster or slower" {
   (keys, ticks) = each(("", 4), ("+", 8), ("-", 2), ("-----", 1), ("+++++", 50))
@@ -91,4 +96,28 @@ test "changing the pace ends the lesson, until it's opened again" {
   player.press("8")
   expect player.sees("8. It worked yesterday") and player.sees("All seems well")
   expect player.sees("tick 0 · natural")
+}
+
+// All that a user can choose about a dinner.
+fn setting(dinner: Dinner) -> (Pace, List<(Text, Manners, Appetite, List<Utensil>)>) {
+  (
+    dinner.timing.pace,
+    dinner.diners.map(diner => (copy diner.name, diner.manners, diner.appetite, copy diner.needs)),
+  )
+}
+
+test "no key leaves a lesson's title or hint over a dinner that isn't the lesson's" {
+  // The key is pressed at the table, or in a dialog.
+  before = Player(each("3", "8") + each("", "m{down}", "u", "?"))
+  for event in before.session.active_events() {
+    var player = copy before
+    player.session.send_event(event)
+    player.look()
+    player.press(escape)
+    for lesson in Lesson.all {
+      if player.sees(lesson.title) or player.sees(lesson.hint()) {
+        expect setting(player.app.dinner) == setting(lesson.dinner())
+      }
+    }
+  }
 }
