@@ -1,8 +1,6 @@
 # Notes
 
 ## Open questions
-- Should `p` end a lesson, as other changes do? The hint stays, so lesson 8 in lockstep freezes at
-  once under "All seems well".
 - Should lesson 5 say that dice aren't fair? It shows starvation about a tenth of the time.
 
 ## Rules that must always hold
@@ -50,4 +48,6 @@
   all)" if there are several. The picture and the chart give up the room, and nothing else does.
 - An arrow has the colour of the diner who waits. A utensil may cover some of it, but not its head.
 - A lesson always starts with the same dice. A restart keeps rolling them, and clears the chart.
+- A change to the table or its pace ends the lesson, so its title and hint go. Changing it back
+  doesn't bring them back.
 - Opening a lesson replaces the table, and nothing is saved.

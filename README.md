@@ -72,6 +72,9 @@ rivals are the others who need any of the same utensils.
 - A meal is counted against them just when a rival reaches its last bite during their present wait.
   The count starts again when they lose a rival, and no change to the table adds to it.
 
+**Lessons**
+- For as long as a lesson is open, dinner runs at that lesson's pace.
+
 **Where the proofs stop.** Only a deadlock is proved to last. A livelock or starvation may end by
 itself just after it's announced. The banner is given a notice of deadlock, livelock or starvation
 just when one is found, and its names are laid out on three lines at most. Nothing else is proved
@@ -91,6 +94,7 @@ change of generated dinners, in which diners come, go, and get other manners and
 - That the count toward starvation survives a change that takes no rival away.
 - That everyone gets their turn, each kind of manners does what the menu says, and each lesson shows
   what it promises.
+- That a lesson's title and hint go as soon as its table or its pace is changed.
 - Which forks are laid and cleared when someone comes or goes.
 - That everyone in trouble is named whole in its notice or counted in "… and N more", and nobody
   else is. This is read back from generated banners of 80 to 160 columns.

@@ -12,7 +12,7 @@ const speeds = [1, 2, 4, 8, 20, 50]
 pub type Dialog = closed | manners | utensils | help
 
 pub type App {
-  // This is none once the user has changed the table, since the lesson's hint may then be wrong.
+  // This is none once the user has changed the table or its pace, since the hint may then be wrong.
   pub readonly lesson: Lesson?,
   pub readonly dinner: Dinner,
   pub readonly selected: Size = 0,
@@ -48,6 +48,7 @@ pub fn App.slow_down(edit self) { @speed = max(@speed - 1, 0) }
 
 pub fn App.switch_pace(edit self) {
   @dinner.timing.pace = if @dinner.timing.pace is :lockstep { :natural } else { :lockstep }
+  @lesson = none
 }
 
 pub fn App.diner(self) -> read Diner { @dinner.diners[@selected] }

@@ -27,9 +27,12 @@ test "a digit opens its lesson" {
   expect player.sees(lesson.title) and player.sees(lesson.hint()) and player.sees("tick 0 ")
 }
 
-test "a restart keeps the table and its pace" {
-  player = Player("3p....r")
-  expect player.sees("3. Greedy neighbours") and player.sees("tick 0 · natural")
+test "a restart keeps the lesson, the table and its pace" {
+  (keys, title, pace) =
+    each(("3", "3. Greedy neighbours", "lockstep"), ("3p", "Your own table", "natural"))
+  player = Player("{keys}....r")
+  expect player.sees(title) and player.sees("tick 0 · {pace}")
+  expect player.sees("Arendt · all or none · greedy eater")
 }
 
 test "the selection goes round the table" {
