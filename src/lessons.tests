@@ -1,5 +1,6 @@
 import ./dinner { Dinner }
 import ./helpers { all_is_well, run }
+import ./player { Player }
 import ./verdict { Verdict }
 
 fn after(lesson: Lesson, ticks: Size) -> Dinner {
@@ -42,4 +43,17 @@ test "with one spoon, they eat one at a time" {
 test "the last lesson goes well for a while, and then freezes" {
   expect Verdict(after(:bad_luck, 300).diners) == all_is_well
   expect Verdict(after(:bad_luck, 400).diners).deadlocks == [[0, 1, 2]]
+}
+
+test "lesson 5 warns that someone can starve, as Bacon does at tick 73" {
+  var player = Player(" 5")
+  expect player.sees(
+    "Random pauses break up the dance of lesson 2, but an unlucky diner can starve.\n"
+  )
+  for _ in 0..73 {
+    expect not player.sees("STARVATION")
+    player.press(".")
+  }
+
+  expect player.sees("tick 73 ") and player.sees("STARVATION  Bacon\n")
 }
