@@ -21,15 +21,18 @@ test "the first three lessons each show one way to go hungry for ever" {
   expect dinner.diners.count(diner => diner.meals > 0) == fed
 }
 
-test "each cure keeps everyone fed" {
-  var dinner = each(Lesson.odd_one_out, Lesson.dice, Lesson.waiter, Lesson.spoon).dinner()
+test "each cure keeps everyone fed, and its hint warns of starvation just if any is shown" {
+  lesson = each(Lesson.odd_one_out, Lesson.dice, Lesson.waiter, Lesson.spoon)
+  var dinner = lesson.dinner(), has_starved = false
   for _ in 0..1000 {
     dinner.tick()
     verdict = Verdict(dinner.diners)
     expect verdict.deadlocks.is_empty() and verdict.livelocks.is_empty()
+    if not verdict.starving.is_empty() { has_starved = true }
   }
 
   expect dinner.diners.all(diner => diner.meals >= 30)
+  expect has_starved == lesson.hint().contains("can starve")
 }
 
 test "with one spoon, they eat one at a time" {
