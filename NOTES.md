@@ -1,7 +1,7 @@
 # Notes
 
 ## Open questions
-- Should lesson 5 say that dice aren't fair? It shows starvation about a tenth of the time.
+None.
 
 ## Rules that must always hold
 1. A utensil has at most one holder.

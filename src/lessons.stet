@@ -25,7 +25,7 @@ pub fn Lesson.hint(self) -> Str {
     :livelock => "Everyone puts their fork back if the other is taken, all at the same moment."
     :starvation => "Erasmus takes both forks or none, but greedy neighbours take turns to eat."
     :odd_one_out => "Erasmus starts with the right fork, so the circle can never close."
-    :dice => "Everyone backs off for a random time, which breaks up the dance of lesson 2."
+    :dice => "Random pauses break up the dance of lesson 2, but an unlucky diner can starve."
     :waiter => "The appetites of lesson 3, but a waiter serves whoever got hungry first."
     :spoon => "Numbered order can't deadlock, but one spoon means one meal at a time."
     :bad_luck => "The manners of lesson 1, at a natural pace. All seems well. Speed up, and wait."
