@@ -1,8 +1,10 @@
 import ./diner { Appetite, Diner }
+import ./dinner { Dinner }
 import ./evening { AnyEvening }
 import ./helpers { AnyTable, ForkNumber, all_is_well, guest, in_lockstep, ring, run }
 import ./manners { Manners }
 import ./onlooker { Onlooker, rivals_of }
+import ./player { Player }
 import ./seating
 import ./utensil { Utensil, fork }
 
@@ -121,6 +123,41 @@ test "two who take turns at backing off from a frozen circle aren't in a liveloc
   }
 }
 
+// Two greedy eaters take turns with one fork, or else freeze. Behind them is a line of stubborn
+// diners, and two polite ones keep backing off from the last of those, who holds fork 2.
+fn behind_a_line(length: Size, is_frozen: Bool = false) -> Dinner {
+  head = length + 2
+  var guests: List<Diner> = if is_frozen {
+    [guest([head, head + 1]), guest([head + 1, head])]
+  } else {
+    List.filled(2, guest([head], :wait, :greedy))
+  }
+
+  for held in reverse 2..head { guests.push(guest([held, held + 1])) }
+  guests += List.filled(2, guest([1, 2], :back_off))
+  for seat, named in seating.round_table(guests.size, :wait) { guests[seat].name = named.name }
+  in_lockstep(guests)
+}
+
+test "backing off from the second in a line behind a meal is never shown as a livelock" {
+  var player = Player.at_table(behind_a_line(2), " ")
+  for _ in 0..100 {
+    player.press(".")
+    expect not player.sees("LIVELOCK")
+  }
+
+  expect player.app.dinner.diners[..2].map(diner => diner.meals) == [5, 5]
+  expect player.sees("tick 100 ") and player.sees("STARVATION  Cicero\n")
+}
+
+test "nor is it a livelock however long the line is, behind a meal or a deadlock" {
+  var dinner = behind_a_line(each(1..=12), is_frozen: each(false, true))
+  for _ in 0..100 {
+    dinner.tick()
+    expect Verdict(dinner.diners).livelocks.is_empty()
+  }
+}
+
 test "a diner starves once their two rivals have finished six meals" {
   var dinner = in_lockstep([
     guest([1], :wait, :greedy),
@@ -233,6 +270,7 @@ test "courtesy is never blamed for a wait that a deadlock or a meal is causing" 
     for seat, diner in dinner.diners {
       if diner.activity is :yielding and diner.next_utensil() is some(wanted) {
         retreats[seat] = if kept.has(wanted) { 0 } else { retreats[seat] + 1 }
+        expect (diner.seen.courtesies == 0) == kept.has(wanted)
       }
     }
 
