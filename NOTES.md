@@ -1,7 +1,9 @@
 # Notes
 
 ## Open questions
-None.
+- Should a livelock be withdrawn sooner under rule 10? If a stubborn diner who's behind a meal takes
+  a fork from a real dance, its notice stays for a tick or two, until a dancer backs off from them.
+  Withdrawing it at once would change a few verdicts, so it's left as it is.
 
 ## Rules that must always hold
 1. A utensil has at most one holder.
@@ -17,6 +19,7 @@ None.
    reach the last bite of three times as many meals as there are rivals.
 9. Everyone in a deadlock, a livelock or starvation is either named in its notice or counted in its
    "N more", and nobody else is.
+10. Courtesy is never blamed for a wait that a meal or a deadlock is causing.
 
 ## Other rules
 
@@ -27,7 +30,8 @@ None.
   no say over diners with other manners.
 - A stubborn diner can be part of a livelock, if polite ones keep snatching what they want.
 - Backing off from a stubborn diner who's stuck behind a meal or a deadlock starts the count toward
-  a livelock again. A meal or a deadlock that isn't in a diner's way makes no difference to it.
+  a livelock again, however long the line of stubborn diners is. A meal or a deadlock that isn't in
+  a diner's way makes no difference to it.
 - Someone who's stuck behind a circle isn't named as part of it. Someone who's in one isn't also
   called starving.
 - A diner whose manners or needs change puts everything down. A meal that this cuts short doesn't

@@ -60,8 +60,10 @@ rivals are the others who need any of the same utensils.
 - Each livelock that's found is a circle of two or more hungry diners, each a rival of the next.
   None of them is in any deadlock, and at least one is willing to let go, and has backed off three
   times running in this wait.
-- That count starts again when someone eats with the utensil that they want next, or when they back
-  off from a diner who's in a deadlock.
+- In each tick, that count goes up by one just when they back off from a utensil that's taken,
+  unless a meal or a deadlock is in their way. It starts again just when they stop being hungry,
+  when someone eats with the utensil that they want next, or when they back off from a stubborn
+  diner who's in a deadlock, or stuck behind one or behind a meal, however long the line.
 - It's withdrawn as soon as someone comes, goes, or gets other manners or needs.
 - It's always found if a circle of polite diners have each backed off three times running, and each
   is on record as giving way to the next.
@@ -89,8 +91,6 @@ change of generated dinners, in which diners come, go, and get other manners and
 - That each circle is named just once.
 - That a livelock with a stubborn diner in it is found, and that a livelock stays announced whatever
   goes on out of its way. Both are tried on a few chosen livelocks, beside generated tables.
-- That backing off from a stubborn diner counts toward a livelock, unless that diner is stuck behind
-  a meal or a deadlock.
 - That the count toward starvation survives a change that takes no rival away.
 - That everyone gets their turn, each kind of manners does what the menu says, and each lesson shows
   what it promises.

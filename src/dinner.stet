@@ -10,7 +10,7 @@ import ./verdict {
   Sightings, Verdict, counts_courtesies, is_sound, rival_meals_have_rivals, rivals_on_last_bite,
   sightings_are_current,
 }
-import ./waiting { has_arrow, is_deadlock, is_stuck_on, waits_for }
+import ./waiting { has_arrow, is_deadlock, is_stuck_on, same_waits_same_lines, waits_for }
 
 pub type Dinner {
   pub readonly diners: List<Diner>,
@@ -128,11 +128,40 @@ spec fn only_sightings_differ(before: [Diner], after: [Diner]) -> Bool {
     and every seat, diner in after { diner == Diner { ..before[seat], seen: diner.seen } }
 }
 
+// So it makes no difference whose sightings are brought up to date first.
+proof fn courtesies_ignore_sightings(a: [Diner], b: [Diner]) {
+  require only_sightings_differ(a, b)
+  claim every seat in 0..a.size {
+    every after: Sightings {
+      counts_courtesies(a, seat, a[seat].seen, after)
+        == counts_courtesies(b, seat, a[seat].seen, after)
+    }
+  }
+
+  same_waits_same_lines(a, b)
+}
+
 fn Dinner.watch(edit self) {
   claim keeps_deadlocks(old @diners, @diners), only_sightings_differ(old @diners, @diners)
   claim counts_sightings(old @diners, @diners)
 
-  for seat in 0..@diners.size { @diners[seat].seen = verdict.watch(@diners, seat) }
+  for seat in 0..@diners.size {
+    invariant only_sightings_differ(old @diners, @diners)
+    invariant every later in seat..@diners.size { @diners[later] == (old @diners)[later] }
+    invariant every done in 0..seat {
+      counts_courtesies(old @diners, done, (old @diners)[done].seen, @diners[done].seen)
+    }
+
+    invariant every done in 0..seat {
+      rival_meals = (old @diners)[done].seen.rival_meals + rivals_on_last_bite(@diners, done)
+      @diners[done].seen.rival_meals == (if @diners[done].is_hungry() { rival_meals } else { 0 })
+    }
+
+    proof courtesies_ignore_sightings(old @diners, @diners)
+    @diners[seat].seen = verdict.watch(@diners, seat)
+  }
+
+  proof courtesies_ignore_sightings(old @diners, @diners)
 }
 
 fn Dinner.reach(edit self, seat: Size) {

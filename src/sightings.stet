@@ -32,9 +32,9 @@ pub spec fn rivals_on_last_bite(diners: [Diner], seat: Int) -> Int {
     .count(other => are_rivals(diners, seat, other) and diners[other].activity is :eating(1))
 }
 
-// Someone who's willing to let go earns a courtesy only when they say "after you" over a utensil
-// that's taken, and loses them all when they stop being hungry or someone eats with that utensil.
-// Giving way to a stubborn diner may lose them too, depending on what that diner is waiting for.
+// Someone who's willing to let go earns a courtesy just when they say "after you" over a utensil
+// that's taken, unless its holder is behind a meal or a deadlock. Then they lose them all, as they
+// do when they stop being hungry or someone eats with that utensil.
 pub spec fn counts_courtesies(
   diners: [Diner],
   seat: Int,
@@ -45,13 +45,16 @@ pub spec fn counts_courtesies(
   if diner.manners is :wait | :reversed | :ordered { return true }
   if not diner.is_hungry() { return after.courtesies == 0 }
   wanted = diner.next_utensil() else return after.courtesies == before.courtesies
-  if any other in diners { other.held.has(wanted) and other.activity is :eating(_) } {
+  is_eaten_with = any other in diners { other.held.has(wanted) and other.activity is :eating(_) }
+  gives_way = diner.activity is :yielding and any other in diners { other.held.has(wanted) }
+  is_beyond_courtesy = any other in 0..diners.size {
+    diners[other].held.has(wanted) and is_behind_meal_or_deadlock(diners, other)
+  }
+
+  if is_eaten_with or (gives_way and is_beyond_courtesy) {
     after.courtesies == 0
   } else {
-    gives_way = diner.activity is :yielding and any other in diners { other.held.has(wanted) }
-    is_refused = any other in diners { other.held.has(wanted) and other.manners.is_stubborn }
     after.courtesies == before.courtesies + (if gives_way { 1 } else { 0 })
-      or (gives_way and is_refused and after.courtesies == 0)
   }
 }
 

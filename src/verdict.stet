@@ -4,8 +4,8 @@ part sightings, livelock, starvation
 import ./circles { have_same_seats, is_circle }
 import ./diner { Diner, are_rivals, has_single_holders, holder, holds_only_what_they_may }
 import ./waiting {
-  deadlocks, frozen_wait_for_frozen, has_every_deadlock, is_deadlock, is_stuck_on,
-  leads_to_meal_or_deadlock, stuck_on,
+  deadlocks, frozen_wait_for_frozen, has_every_deadlock, is_behind_meal_or_deadlock, is_deadlock,
+  is_stuck_on, leads_to_meal_or_deadlock, stuck_on,
 }
 
 // A deadlock can be seen in one glance, but the other two have to go on for this many rounds.

@@ -1,4 +1,6 @@
 // Who waits for whom, and when that's a deadlock.
+part proofs/waiting
+
 import ./circles { have_same_seats }
 import ./diner { Diner, has_single_holders, holder, is_served_before }
 
@@ -112,27 +114,57 @@ pub fn stuck_on(diners: [Diner], diner: Diner) -> Size? {
   holder(diners, try diner.next_utensil())
 }
 
+// A list in code has a greatest length, and this has none.
+spec data Line { seats: List<Size> }
+
+// Each of these diners but the last is stuck on the next.
+spec fn is_line(diners: [Diner], seats: [Size]) -> Bool {
+  seats.size >= 1
+    and (every seat in seats { seat < diners.size })
+    and every i in 1..seats.size { is_stuck_on(diners[seats[i - 1]], diners[seats[i]]) }
+}
+
+spec fn is_frozen(diners: [Diner], seat: Size) -> Bool {
+  any circle: List<Size> { is_deadlock(diners, circle) and circle.has(seat) }
+}
+
+spec fn ends_at_meal_or_deadlock(diners: [Diner], line: Line) -> Bool {
+  last = line.seats.last() else return false
+  is_line(diners, line.seats) and (diners[last].is_eating() or is_frozen(diners, last))
+}
+
+// A line of stubborn waits leads from this diner to one who's eating or frozen. It may be of any
+// length, and may be just this diner.
+pub spec fn is_behind_meal_or_deadlock(diners: [Diner], seat: Int) -> Bool {
+  any line: Line {
+    ends_at_meal_or_deadlock(diners, line) and line.seats[0] == seat
+  }
+}
+
 // Returns whether the stubborn waits from this seat lead to someone who's eating, or into a frozen
 // circle. If so, nobody's courtesy can make this diner put anything down.
 pub fn leads_to_meal_or_deadlock(diners: [Diner], seat: Size) -> Bool {
-  claim if not diners[seat].manners.is_stubborn { result == diners[seat].is_eating() }
-  claim every circle: List<Size> {
-    if has_single_holders(diners) and is_deadlock(diners, circle) and circle.has(seat) { result }
+  require seat < diners.size
+  claim if has_single_holders(diners) { result == is_behind_meal_or_deadlock(diners, seat) }
+  claim if has_single_holders(diners) and is_frozen(diners, seat) { result } by {
+    line_is_behind(diners, Line { seats: [seat] })
   }
 
   // A line that's longer than the table has come back on itself.
   var end = seat
-  for steps in 0..=diners.size {
-    invariant steps == 0 or (seat < diners.size and diners[seat].manners.is_stubborn)
-    invariant steps > 0 or end == seat
-    invariant every circle: List<Size> {
-      if has_single_holders(diners) and is_deadlock(diners, circle) and circle.has(seat) {
-        circle.has(end)
-      }
+  spec var line: List<Size> = [seat]
+  for steps in 0..diners.size {
+    invariant line.size == steps + 1 and line[0] == seat and line[steps] == end
+    invariant is_line(diners, line)
+    invariant if has_single_holders(diners) {
+      is_behind_meal_or_deadlock(diners, end) == is_behind_meal_or_deadlock(diners, seat)
     }
 
+    proof one_step_along(diners, end)
     end = stuck_on(diners, diners[end]) else return diners[end].is_eating()
+    spec line.push(end)
   }
 
+  proof long_line_is_frozen(diners, Line { seats: line })
   true
 }
