@@ -154,8 +154,9 @@ pub fn leads_to_meal_or_deadlock(diners: [Diner], seat: Size) -> Bool {
   var end = seat
   spec var line: List<Size> = [seat]
   for steps in 0..diners.size {
-    invariant line.size == steps + 1 and line[0] == seat and line[steps] == end
+    // `line` has the seats that have been passed so far, and is only kept for the proof.
     invariant is_line(diners, line)
+    invariant line.size == steps + 1 and line[0] == seat and line[steps] == end
     invariant if has_single_holders(diners) {
       is_behind_meal_or_deadlock(diners, end) == is_behind_meal_or_deadlock(diners, seat)
     }

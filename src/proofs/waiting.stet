@@ -50,12 +50,6 @@ proof fn shorten_line(diners: [Diner], seat: Size, next: Size) {
   require has_single_holders(diners)
   claim if is_behind_meal_or_deadlock(diners, seat) { is_behind_meal_or_deadlock(diners, next) }
 
-  prove every circle: List<Size> {
-    if is_deadlock(diners, circle) and circle.has(seat) { circle.has(next) }
-  } by {
-    frozen_wait_for_frozen(diners, circle)
-  }
-
   prove every line: Line {
     if ends_at_meal_or_deadlock(diners, line) and line.seats[0] == seat {
       is_behind_meal_or_deadlock(diners, next)
@@ -80,7 +74,6 @@ proof fn long_line_is_frozen(diners: [Diner], line: Line) {
     }
   } by {
     prove is_deadlock(diners, seats[first..again])
-    prove seats[first..again].has(seats[first])
     line_is_behind(diners, Line { seats: seats[..first + 1] })
   }
 }
@@ -99,8 +92,4 @@ pub proof fn same_waits_same_lines(a: [Diner], b: [Diner]) {
   }
 
   prove every circle: List<Size> { is_deadlock(a, circle) == is_deadlock(b, circle) }
-  prove every seat: Size { is_frozen(a, seat) == is_frozen(b, seat) }
-  prove every line: Line {
-    ends_at_meal_or_deadlock(a, line) == ends_at_meal_or_deadlock(b, line)
-  }
 }
