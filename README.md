@@ -60,11 +60,11 @@ rivals are the others who need any of the same utensils.
 - Each livelock that's found is a circle of two or more hungry diners, each a rival of the next.
   None of them is in any deadlock, and at least one is willing to let go, and has backed off three
   times running in this wait.
-- In each tick, that count goes up by one just when they back off from a utensil that's taken,
-  unless a meal or a deadlock is in their way. It starts again just when they stop being hungry,
-  when someone eats with the utensil that they want next, or when they back off from a stubborn
-  diner who's in a deadlock, or stuck behind one or behind a meal, however long the line.
-- It's withdrawn as soon as someone comes, goes, or gets other manners or needs.
+- A tick starts that count again just when they stop being hungry, when someone eats with the
+  utensil that they want next, or when they back off from a stubborn diner who's in a deadlock, or
+  is stuck behind a deadlock or a meal, however long the line. Any other retreat from a utensil
+  that's taken adds one, and nothing else does.
+- A livelock is withdrawn as soon as someone comes, goes, or gets other manners or needs.
 - It's always found if a circle of polite diners have each backed off three times running, and each
   is on record as giving way to the next.
 
