@@ -1,9 +1,7 @@
 # Notes
 
 ## Open questions
-- Should a livelock be withdrawn sooner under rule 10? If a stubborn diner who's behind a meal takes
-  a fork from a real dance, its notice stays for a tick or two, until a dancer backs off from them.
-  Withdrawing it at once would change a few verdicts, so it's left as it is.
+None.
 
 ## Rules that must always hold
 1. A utensil has at most one holder.
@@ -19,7 +17,14 @@
    reach the last bite of three times as many meals as there are rivals.
 9. Everyone in a deadlock, a livelock or starvation is either named in its notice or counted in its
    "N more", and nobody else is.
-10. Courtesy is never blamed for a wait that a meal or a deadlock is causing.
+10. Courtesy is never blamed for a wait that a meal or a deadlock is causing, except that a livelock
+    that's already announced can linger until a dancer next backs off.
+11. Every figure in a row of the comparison is true of its ten dinners, by the same rules as the
+    chart and the banner.
+12. A replay that's left alone is, tick for tick, the dinner that was counted. Its trouble first
+    appears at just the tick that its hint gives.
+13. Opening and closing the comparison changes nothing about dinner, including what its dice will do
+    next.
 
 ## Other rules
 
@@ -55,3 +60,10 @@
 - A change to the table or its pace ends the lesson, so its title and hint go. Changing it back
   doesn't bring them back.
 - Opening a lesson replaces the table, and nothing is saved.
+- The comparison's rows are worked out from the top down, and afresh each time that it's opened.
+- A replay is of the first dinner that has its row's worst trouble: deadlock, else livelock, else
+  starvation. It's paused ten ticks before that notice, but never before tick 0. A row with no
+  trouble gives its first dinner, at tick 0.
+- A replay's hint stays after its tick has passed. It goes with a change to the table or its pace, a
+  restart, a lesson or another replay. Giving diners the manners or needs that they already have
+  isn't a change, so the hint stays, though it would end a lesson.
