@@ -1,7 +1,10 @@
 # Notes
 
 ## Open questions
-None.
+- Does rule 10's exception cover a notice that only begins in that gap? Very rarely, one dancer's
+  third retreat closes a circle after a stubborn diner who's behind a meal has taken another dancer's
+  fork. LIVELOCK then appears, and goes when that dancer next backs off. It's left so, since a
+  livelock is to be withdrawn no sooner than it was.
 
 ## Rules that must always hold
 1. A utensil has at most one holder.

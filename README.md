@@ -29,7 +29,8 @@ again, and nobody eats at all.
 Livelock and starvation both mean "for ever", which a running dinner can't show. So they go by rules
 of thumb, three retreats running and three meals for each rival, and are withdrawn if they end.
 Polite diners who crowd round the same utensils can be named for a moment, even where their dance
-would end by itself.
+would end by itself. If a meal or a deadlock gets in the way of a dance, the livelock's notice can
+linger until a dancer next backs off.
 
 ## What's proved
 

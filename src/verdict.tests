@@ -280,6 +280,27 @@ test "courtesy is never blamed for a wait that a deadlock or a meal is causing" 
   }
 }
 
+test "a livelock that a meal has cut into lingers until a dancer next backs off" {
+  var dinner = in_lockstep([
+    guest([4], :back_off, :greedy),
+    guest([3, 1], :back_off, :greedy),
+    guest([1, 3], :back_off, :greedy),
+    guest([6], :wait, :greedy),
+    guest([4, 3, 6]),
+  ])
+
+  // While the dancers pause, the last diner takes fork 3, and waits behind the meal with fork 6.
+  run(edit dinner, 12)
+  for _ in 0..2 {
+    dinner.tick()
+    expect beyond_courtesy(dinner.diners).has(fork(3))
+    expect Verdict(dinner.diners).livelocks == [[1, 2]]
+  }
+
+  dinner.tick()
+  expect dinner.diners[1].activity is :yielding and Verdict(dinner.diners) == all_is_well
+}
+
 // This is what the help page says that starvation means.
 test "a starving diner has waited through three meals for each of their present rivals" (
   evening: AnyEvening,
