@@ -4,7 +4,7 @@ import extra/tui { Run, Style }
 import ./diner { Diner }
 import ./mood { Mood }
 import ./roll_call { RollCall }
-import ./verdict { Verdict }
+import ./verdict { Trouble, Verdict }
 import ./waiting
 
 // `who` has an item for each line.
@@ -45,6 +45,9 @@ fn notices(diners: [Diner], verdict: Verdict, columns: Size) -> List<Notice> {
   claim has_title(result, "DEADLOCK") == not verdict.deadlocks.is_empty()
   claim has_title(result, "LIVELOCK") == not verdict.livelocks.is_empty()
   claim has_title(result, "STARVATION") == not verdict.starving.is_empty()
+
+  // So the comparison counts just what the banner would show.
+  claim every trouble: Trouble { has_title(result, trouble.title) == verdict.has(trouble) }
 
   var found = List<Notice>()
   if not verdict.deadlocks.is_empty() {

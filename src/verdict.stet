@@ -14,6 +14,21 @@ const patience = 3
 // Each circle lists its seats in the order that they wait for each other.
 pub data Verdict { deadlocks: List<List<Size>>, livelocks: List<List<Size>>, starving: List<Size> }
 
+// The worst comes first.
+pub table Trouble | title: Str {
+  deadlock        | "DEADLOCK"
+  livelock        | "LIVELOCK"
+  starvation      | "STARVATION"
+}
+
+pub fn Verdict.has(self, trouble: Trouble) -> Bool {
+  match trouble {
+    :deadlock => not @deadlocks.is_empty()
+    :livelock => not @livelocks.is_empty()
+    :starvation => not @starving.is_empty()
+  }
+}
+
 // This is all that the claims about a verdict assume. It's proved of every Dinner.
 pub spec fn is_sound(diners: [Diner]) -> Bool {
   has_single_holders(diners)
