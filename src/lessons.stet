@@ -6,7 +6,7 @@ import ./timing { Pace, Timing }
 import ./utensil { Utensil }
 
 // With these dice, the last lesson freezes after a minute or two at the usual speed.
-const seed = 8
+pub const seed = 8
 
 pub table Lesson | title: Str            | manners: Manners | pace: Pace {
   deadlock       | "The frozen circle"   | :wait            | :lockstep

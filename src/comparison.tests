@@ -1,0 +1,86 @@
+import ./helpers { AnyTable, ring, run }
+import ./lessons { Lesson }
+import ./verdict { Verdict }
+
+fn completed(take row: Row) -> Row {
+  var comparison = Comparison { rows: [row] }
+  while not comparison.is_complete() { comparison.advance() }
+  comparison.rows[0]
+}
+
+// What a student would do without the comparison: teach everyone, and restart with these dice.
+fn restarted(take dinner: Dinner, manners: Manners?, seed: u64) -> Dinner {
+  if manners is some(taught) {
+    for seat in 0..dinner.diners.size { dinner.teach(seat, taught) }
+  }
+
+  Dinner(dinner.diners, Timing(dinner.timing.pace, seed))
+}
+
+fn notices(dinner: Dinner) -> [Bool; 3] {
+  verdict = Verdict(dinner.diners)
+  [verdict.deadlocks.size > 0, verdict.livelocks.size > 0, verdict.starving.size > 0]
+}
+
+fn figures_by_hand(present: Dinner, manners: Manners?) -> Figures {
+  var figures = Figures { meals: 0, fewest: 1000, longest_wait: 0, troubled: [0, 0, 0] }
+  for seed in 8..18 {
+    var dinner = restarted(present, manners, u64(seed)), banners = List<[Bool; 3]>()
+    for _ in 0..1000 {
+      dinner.tick()
+      banners.push(notices(dinner))
+    }
+
+    for diner in dinner.diners {
+      figures.meals += diner.meals
+      figures.fewest = min(figures.fewest, diner.meals)
+      figures.longest_wait = max(figures.longest_wait, diner.longest_wait)
+    }
+
+    for kind in 0..3 {
+      if banners.any(banner => banner[kind]) { figures.troubled[kind] += 1 }
+    }
+  }
+
+  Figures { ..figures, meals: figures.meals / 10 }
+}
+
+test "a row's figures are those that a student would add up by hand" (
+  drawn: AnyTable,
+  manners: Manners?,
+  ticks_so_far: u8,
+) {
+  // The program never has an empty table.
+  if drawn.guests.is_empty() { return }
+  var present = drawn.dinner()
+  run(edit present, ticks_so_far)
+  row = completed(Row(present.diners, drawn.pace, manners))
+  expect row.figures() == figures_by_hand(present, manners)
+}
+
+test "a row's dinners all differ, and the first is the lesson's" {
+  lesson = each(Lesson.dice, Lesson.bad_luck)
+  var dinner = lesson.dinner()
+  row = completed(Row(dinner.diners, lesson.pace, none))
+  run(edit dinner, 1000)
+  expect row.trials[0].dinner.diners == dinner.diners
+  for trial in row.trials {
+    expect row.trials.count(other => other.dinner.diners == trial.dinner.diners) == 1
+  }
+}
+
+test "rows get their figures from the top down, each when its tenth dinner is over" {
+  var comparison = Comparison(ring(2, :wait), :lockstep)
+  for dinners in 0..=80 {
+    for index, row in comparison.rows {
+      expect (row.figures() is not none) == (index < dinners / 10)
+    }
+
+    expect comparison.is_complete() == (dinners == 80)
+    comparison.advance()
+  }
+}
+
+test "a larger table takes fewer ticks at a time, but always some" {
+  expect [100, 1000, 10_000].map(size => ticks_at_a_time(ring(size, :wait))) == [334, 4, 1]
+}
