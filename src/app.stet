@@ -1,4 +1,5 @@
 // The program's state. This module knows nothing about the screen.
+import ./comparison { Comparison }
 import ./diner { Appetite, Diner }
 import ./dinner { Dinner }
 import ./lessons { Lesson }
@@ -9,7 +10,7 @@ import ./utensil { Kind, Utensil }
 // In ticks a second.
 const speeds = [1, 2, 4, 8, 20, 50]
 
-pub type Dialog = closed | manners | utensils | help
+pub type Dialog = closed | manners | utensils | help | comparison(Comparison)
 
 pub type App {
   // This is none once the user has changed the table or its pace, since the hint may then be wrong.
@@ -39,6 +40,9 @@ pub fn App.open(edit self, lesson: Lesson) {
 pub fn App.restart(edit self) { @dinner = Dinner(@dinner.diners, @dinner.timing) }
 
 pub fn App.tick(edit self) { @dinner.tick() }
+
+// Dinner goes on behind the other dialogs, but stands still for the comparison.
+pub fn App.is_running(self) -> Bool { not @is_paused and @dialog is not :comparison(_) }
 
 pub fn App.ticks_a_second(self) -> Int { speeds[@speed] }
 
@@ -114,4 +118,8 @@ pub fn App.toggle_need(edit self, utensil: Utensil) {
 pub fn App.set_everyones_need(edit self, utensil: Utensil, is_needed: Bool) {
   for seat in 0..@dinner.diners.size { seating.set_need(edit @dinner, seat, utensil, is_needed) }
   @lesson = none
+}
+
+pub fn App.open_comparison(edit self) {
+  (@dialog, @choice) = (:comparison(Comparison(@dinner.diners, @dinner.timing.pace)), 0)
 }

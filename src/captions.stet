@@ -53,7 +53,7 @@ fn notices(diners: [Diner], verdict: Verdict, columns: Size) -> List<Notice> {
   if not verdict.deadlocks.is_empty() {
     found.push(Notice {
       title: "DEADLOCK",
-      mood: :frozen,
+      mood: mood.of_trouble(:deadlock),
       who: name_circles(diners, verdict.deadlocks).lines(columns - indent("DEADLOCK")),
       why: "A frozen circle: each waits for the next, and none of them will let go.",
     })
@@ -62,7 +62,7 @@ fn notices(diners: [Diner], verdict: Verdict, columns: Size) -> List<Notice> {
   if not verdict.livelocks.is_empty() {
     found.push(Notice {
       title: "LIVELOCK",
-      mood: :yielding,
+      mood: mood.of_trouble(:livelock),
       who: name_circles(diners, verdict.livelocks).lines(columns - indent("LIVELOCK")),
       why: "Endless politeness: utensils go up and down, but none of them gets to eat.",
     })
@@ -71,7 +71,7 @@ fn notices(diners: [Diner], verdict: Verdict, columns: Size) -> List<Notice> {
   if not verdict.starving.is_empty() {
     found.push(Notice {
       title: "STARVATION",
-      mood: :starving,
+      mood: mood.of_trouble(:starvation),
       who: roll_call.of_diners(names(diners, verdict.starving))
         .lines(columns - indent("STARVATION")),
       why: "Still hungry, while rivals for the same utensils eat again and again.",

@@ -1,12 +1,14 @@
 // The boxes that open over the dinner.
 import extra/term_ui as ui
-import extra/tui { Style }
+import extra/tui { Run, Style }
 import ./app { App }
+import ./comparison { Row, dinners_per_row }
 import ./key_row { key_row, key_style }
 import ./lessons { Lesson }
 import ./manners { Manners }
 import ./mood { Mood }
 import ./utensil { Utensil }
+import ./verdict { Trouble }
 
 pub fn show(edit app: App) {
   match app.dialog {
@@ -14,6 +16,7 @@ pub fn show(edit app: App) {
     :manners => manners_menu(edit app)
     :utensils => utensil_tray(edit app)
     :help => help(edit app)
+    :comparison(_) => compare_manners(edit app)
   }
 }
 
@@ -87,6 +90,68 @@ fn handle_tray_keys(edit app: App) {
   if ui.is_pressed(:char('n')) { app.set_everyones_need(utensil, is_needed: false) }
 }
 
+fn compare_manners(edit app: App) {
+  pace = if app.dinner.timing.pace is :lockstep { "in lockstep" } else { "at a natural pace" }
+  ui.dialog(
+    "comparison",
+    "All the manners at this table, {pace}",
+    width: :fixed(78),
+    gap: 1,
+    () => {
+      :comparison(compared) = edit app.dialog else return
+
+      // The work is done a little at a time, so that keys are answered in between.
+      if not compared.is_complete() and ui.every("work", 1ms) { compared.advance() }
+
+      ui.column(() => {
+        column_headings()
+        rows = compared.rows
+        app.choice = ui.list("rows", rows.size, app.choice, height: :fixed(rows.size), index => {
+          show_row(rows[index])
+        })
+      })
+
+      ui.label(" Ten dinners of 1,000 ticks each. 0/10 doesn't prove that it can't happen.")
+      key_row([("↑↓", "choose"), ("esc", "back to dinner")])
+      close_on_escape(edit app)
+    },
+  )
+}
+
+const headings: List<Text> = [
+  "Meals", "Fewest", "Longest wait", "Deadlock", "Livelock", "Starvation",
+]
+
+fn column_headings() {
+  table_line("", headings.map(heading => Run { text: heading, style: Style { bold: true } }))
+}
+
+fn show_row(row: Row) {
+  title = row.manners?.title else "as it is"
+  figures = row.figures() else return table_line(title, [Run { text: "…", style: Style {} }])
+  var cells = [figures.meals, figures.fewest, figures.longest_wait].map(number => Run {
+    text: "{number}",
+    style: Style {},
+  })
+
+  for index, count in figures.troubled {
+    style = if count > 0 { mood.of_trouble(Trouble.all[index]).style() } else { Style {} }
+    cells.push(Run { text: "{count}/{dinners_per_row}", style })
+  }
+
+  table_line(title, cells)
+}
+
+// Each cell ends where its heading does.
+fn table_line(title: Str, cells: [Run]) {
+  var runs: List<Run> = [Run { text: " {title.pad_end(11)}", style: Style {} }]
+  for column, cell in cells {
+    runs.push(Run { ..cell, text: cell.text.pad_start(headings[column].size + 2) })
+  }
+
+  ui.styled_text(runs, wraps: false)
+}
+
 fn help(edit app: App) {
   ui.dialog("help", "What am I looking at?", width: :fixed(78), gap: 1, () => {
     ui.column(() => glossary())
@@ -127,6 +192,11 @@ fn glossary() {
     Style {},
     "In lockstep, times are exact and the earlier seat wins a tie. "
       + "At a natural pace, both are left to chance.",
+  )
+  define(
+    "Compare",
+    Style {},
+    "During dinner, press c to compare all the manners at this table, and replay what went wrong.",
   )
 }
 

@@ -1,4 +1,4 @@
-import ./player { Player, down, escape, right }
+import ./player { Player, down, escape, right, up }
 
 test "the menu explains all the manners, and Escape changes nothing" {
   var player = Player("...m{down}")
@@ -67,4 +67,129 @@ test "the help fits a small window, and leads to the lessons" {
 test "the help's cure for a livelock works" {
   player = Player("2" + ".".repeat(20) + "m{down}\r" + ".".repeat(60))
   expect not player.sees("LIVELOCK") and player.app.dinner.diners.any(diner => diner.meals > 0)
+}
+
+fn comparing(keys: Str) -> Player {
+  var player = Player(keys)
+  player.compare()
+  player
+}
+
+// Returns the comparison's headings and rows, with one space between words.
+fn Player.reads_table(self) -> List<Text> {
+  screen = @frame.text()
+  lines = screen.lines()
+  top = lines.find_where(line => line.contains("Fewest")) else return []
+  lines[top..top + 9].map(line => inside_dialog(line))
+}
+
+fn inside_dialog(line: Str) -> Text {
+  (line.split_text("│").get(1) else "").words().list().join(" ")
+}
+
+test "lesson 1's comparison is the same at any tick" {
+  var player = comparing(" 1")
+  rows = player.reads_table()
+  expect rows[..6] + rows[7..] == [
+    "Meals Fewest Longest wait Deadlock Livelock Starvation",
+    "as it is 0 0 997 10/10 0/10 0/10",
+    "left first 0 0 997 10/10 0/10 0/10",
+    "right first 0 0 997 10/10 0/10 0/10",
+    "by number 380 75 22 0/10 0/10 0/10",
+    "backs off 0 0 997 0/10 10/10 0/10",
+    "all or none 398 79 10 0/10 0/10 0/10",
+    "asks waiter 199 39 20 0/10 0/10 0/10",
+  ]
+
+  dice = rows[6].words().filter_map(word => word.trim_suffix("/10").to_int())
+  expect rows[6].starts_with("rolls dice") and dice[1] <= 42 and dice[2] >= 161 and dice[5] >= 1
+  expect player.sees("at this table, in lockstep") and player.sees("esc back to dinner")
+  expect player.sees("Ten dinners of 1,000 ticks each. 0/10 doesn't prove that it can't happen.")
+
+  player.press("q" + ".".repeat(50))
+  player.compare()
+  expect player.sees("tick 50 ") and player.reads_table() == rows
+}
+
+test "the comparison keeps the table's appetites and needs" {
+  greedy = comparing(" 3").reads_table()
+  expect greedy[1] == "as it is 284 0 997 0/10 0/10 10/10"
+  expect greedy[4].starts_with("by number 290 57 30 ")
+  expect greedy[8].starts_with("asks waiter 150 30 28 ")
+  expect comparing(" 7").reads_table()[3] == "right first 142 0 997 0/10 0/10 10/10"
+}
+
+test "the comparison keeps the table's pace" {
+  player = comparing(" 8")
+  rows = player.reads_table()
+  expect player.sees("at this table, at a natural pace")
+  expect rows[1].trim_prefix("as it is") == rows[2].trim_prefix("left first")
+  expect rows[4..].all(row => row.words().first_where(word => word.has('/')) == "0/10")
+}
+
+test "only the first row keeps each diner's own manners" {
+  rows = comparing(" 1m{down.repeat(3)}\r").reads_table()
+  expect rows[1] == "as it is 354 70 22 0/10 0/10 0/10"
+  expect rows[2..] == comparing(" 1").reads_table()[2..]
+}
+
+test "a count above zero has its notice's colour, highlighted or not" {
+  (lesson, title) = each(("1", "DEADLOCK"), ("2", "LIVELOCK"), ("3", "STARVATION"))
+  var player = Player(" {lesson}" + ".".repeat(50))
+  badges = player.frame.runs().flat_map(line => line).filter(run => run.text.contains(title))
+  player.compare()
+  player.press(each("", down))
+  lines = player.frame.runs().filter(line => line.any(run => run.text.contains("as it is")))
+  counts = lines[0].filter(run => run.text.contains("/10") and run.style.color != Style {}.color)
+  expect counts is [only] and only.text.trim() == "10/10"
+  expect counts[0].style.color == badges[0].style.color
+}
+
+test "the highlight starts on the first row, and moves up and down" {
+  (keys, row) =
+    each(("", "as it is"), (down.repeat(7), "asks waiter"), (down + down + up, "left first"))
+  player = Player("6mqc{down}qc{keys}")
+  expect ui.highlighted_text(player.frame).contains(row)
+}
+
+test "a lesson's rows are all ready within a second, and then the program rests" {
+  var player = Player("{each(1..=8)}c")
+  player.watch_for(1s)
+  expect player.reads_table()[1..].all(row => row.ends_with("/10"))
+  expect player.session.next_timeout() is none
+}
+
+test "dinner stands still for the comparison, and then goes on, paused or running" {
+  (keys, after) = each(("", "tick 4 · lockstep · 4/s"), (" ", "tick 0 · lockstep · paused"))
+  var player = Player("{keys}3c")
+  player.watch_for(2s)
+  player.press(each(escape, "q"))
+  expect player.sees("tick 0 ") and not player.sees("Fewest") and not player.session.has_quit()
+  player.watch_for(1s)
+  expect player.sees(after) and player.sees("3. Greedy neighbours")
+}
+
+test "the comparison leaves dinner and its dice alone, whatever is pressed meanwhile" {
+  var player = comparing(" 8" + ".".repeat(100))
+  player.press(each("a2", "mugx .+-=pr?c{right}{down}") + escape)
+  expect player.frame.text() == Player(" 8" + ".".repeat(100)).frame.text()
+  player.press(".".repeat(291))
+  expect player.sees("DINING")
+  player.press(".")
+  expect player.sees("tick 392 ") and player.sees("DEADLOCK")
+  expect player.app.dinner.diners.map(diner => diner.meals) == [22, 20, 24]
+}
+
+test "with 100 diners, keys are answered while the rows are still to come" {
+  var player = Player(" 6{"a".repeat(95)}pc")
+  player.watch_for(10ms)
+  expect player.reads_table()[1..].all(row => row.ends_with(" …"))
+  player.press(down)
+  expect ui.highlighted_text(player.frame).contains("left first")
+  player.press(escape)
+  expect not player.sees("Fewest")
+}
+
+test "the keys and the help mention the comparison" {
+  expect Player("").sees(" c compare ") and Player("?").sees("press c to compare")
 }

@@ -1,7 +1,7 @@
 // How a diner's state looks, wherever it's shown.
 import extra/tui { Color, Style }
 import ./diner { Diner }
-import ./verdict { Verdict }
+import ./verdict { Trouble, Verdict }
 import ./waiting
 
 const grey: Color = :numbered(245)
@@ -23,6 +23,13 @@ pub fn Mood.style(self) -> Style { Style { color: @color } }
 
 // The style of a utensil that they hold.
 pub fn Mood.in_hand(self) -> Style { Style { color: @color, reverse: true, bold: true } }
+
+// This gives a trouble its colour, in the banner and in the comparison.
+pub table of_trouble(trouble: Trouble) -> Mood {
+  :deadlock   => :frozen
+  :livelock   => :yielding
+  :starvation => :starving
+}
 
 // Returns the mood at each seat.
 pub fn moods(diners: [Diner], verdict: Verdict) -> List<Mood> {

@@ -43,4 +43,10 @@ pub fn Player.watch_for(edit self, time: Duration) {
   }
 }
 
+// Opens the comparison, and waits for all of its rows.
+pub fn Player.compare(edit self) {
+  @press("c")
+  while @app.dialog is :comparison(compared) and not compared.is_complete() { @watch_for(10ms) }
+}
+
 pub fn Player.sees(self, text: Str) -> Bool { @frame.text().contains(text) }

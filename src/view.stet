@@ -13,7 +13,7 @@ import ./verdict { Verdict }
 
 // This runs again after every key or timer, so the state may change only inside a handler.
 pub fn show(edit app: App) {
-  if not app.is_paused and ui.every("tick", 1s / app.ticks_a_second()) { app.tick() }
+  if app.is_running() and ui.every("tick", 1s / app.ticks_a_second()) { app.tick() }
   handle_keys(edit app)
 
   diners = app.dinner.diners
@@ -40,6 +40,7 @@ pub fn show(edit app: App) {
     ("g", "greed"),
     ("a", "add"),
     ("x", "remove"),
+    ("c", "compare"),
     ("?", "help"),
   ])
   key_row([
@@ -78,6 +79,7 @@ fn handle_keys(edit app: App) {
   if ui.is_pressed(:char('-')) { app.slow_down() }
   if ui.is_pressed(:char('p')) { app.switch_pace() }
   if ui.is_pressed(:char('r')) { app.restart() }
+  if ui.is_pressed(:char('c')) { app.open_comparison() }
   if ui.is_pressed(:char('?')) { app.dialog = :help }
   if ui.is_pressed(:char('q')) { ui.quit() }
 }
