@@ -4,10 +4,13 @@ import ./dinner { Dinner }
 import ./lessons
 import ./manners { Manners }
 import ./timing { Pace, Timing }
-import ./trial { Trial }
+import ./trial { Onset, Trial }
 import ./verdict { Trouble }
 
 pub const dinners_per_row = 10
+
+// A replay begins this many ticks before its trouble.
+const lead_in = 10
 
 // A tick may compare every need at the table with every other. This many such pairs take a
 // twentieth of a second at most, which is as long as a key should be kept waiting.
@@ -21,6 +24,8 @@ pub data Figures {
   // How many of the dinners had each of Trouble.all.
   troubled: List<Int>,
 }
+
+pub data Replay { dinner: Dinner, onset: Onset? }
 
 // With no manners, everyone keeps their own.
 pub type Row { pub readonly manners: Manners?, trials: List<Trial> }
@@ -47,6 +52,19 @@ pub fn Row.figures(self) -> Figures? {
     longest_wait: waits.max() else panic("a table is never empty"),
     troubled: Trouble.all.map(trouble => @trials.count(trial => trial.onset(trouble) is not none)),
   }
+}
+
+// Returns the first dinner that had the row's worst trouble, or none until the row is complete.
+pub fn Row.replay(self) -> Replay? {
+  if not @is_complete() { return none }
+  for trouble in Trouble.all {
+    for trial in @trials {
+      onset = trial.onset(trouble) else continue
+      return Replay { dinner: trial.rewound_to(max(onset.tick - lead_in, 0)), onset }
+    }
+  }
+
+  Replay { dinner: @trials[0].rewound_to(0), onset: none }
 }
 
 pub type Comparison { pub readonly rows: List<Row> }

@@ -1,4 +1,4 @@
-import ./helpers { AnyTable, ring, run }
+import ./helpers { AnyTable, guest, ring, run }
 import ./lessons { Lesson }
 import ./verdict { Verdict }
 
@@ -83,4 +83,53 @@ test "rows get their figures from the top down, each when its tenth dinner is ov
 
 test "a larger table takes fewer ticks at a time, but always some" {
   expect [100, 1000, 10_000].map(size => ticks_at_a_time(ring(size, :wait))) == [334, 4, 1]
+}
+
+fn replay_by_hand(present: Dinner, manners: Manners?) -> Replay {
+  for kind, trouble in [Trouble.deadlock, :livelock, :starvation] {
+    for seed in 8..18 {
+      var ahead = restarted(present, manners, u64(seed))
+      var behind = copy ahead
+      for tick in 1..=1000 {
+        ahead.tick()
+        if tick > 10 { behind.tick() }
+        if notices(ahead)[kind] {
+          return Replay { dinner: behind, onset: Onset { trouble, tick } }
+        }
+      }
+    }
+  }
+
+  Replay { dinner: restarted(present, manners, 8), onset: none }
+}
+
+test "a replay is, tick for tick, the first dinner with the worst trouble" (
+  drawn: AnyTable,
+  manners: Manners?,
+) {
+  // The program never has an empty table.
+  if drawn.guests.is_empty() { return }
+  row = completed(Row(drawn.dinner().diners, drawn.pace, manners))
+  var replay = row.replay() else panic("the row is complete")
+  var expected = replay_by_hand(drawn.dinner(), manners)
+  expect replay.onset == expected.onset and replay.dinner.ticks == expected.dinner.ticks
+  while replay.dinner.ticks <= 1000 {
+    expect replay.dinner.diners == expected.dinner.diners
+    replay.dinner.tick()
+    expected.dinner.tick()
+  }
+}
+
+test "a deadlock is worse than a livelock, which is worse than starvation" {
+  starving = [
+    guest([1], :wait, :greedy),
+    guest([2, 3], :wait, :greedy),
+    guest([1, 2], :all_or_none),
+  ]
+  dancing = [guest([4, 5], :back_off), guest([5, 4], :back_off)]
+  frozen = [guest([6, 7]), guest([7, 6])]
+  guests = starving[..] + dancing + frozen
+  (count, worst) = each((3, Trouble.starvation), (5, Trouble.livelock), (7, Trouble.deadlock))
+  row = completed(Row(guests[..count], :lockstep, none))
+  expect row.replay()?.onset?.trouble == worst
 }

@@ -7,9 +7,11 @@ pub const length = 1000
 // The tick at which the banner first gives a notice.
 pub data Onset { trouble: Trouble, tick: Int }
 
-pub type Trial { pub readonly dinner: Dinner, first_ticks: Map<Trouble, Int> }
+pub type Trial { start: Dinner, pub readonly dinner: Dinner, first_ticks: Map<Trouble, Int> }
 
-pub fn Trial.new(take dinner: Dinner) -> Trial { Trial { dinner, first_ticks: Map() } }
+pub fn Trial.new(take dinner: Dinner) -> Trial {
+  Trial { start: dinner, dinner, first_ticks: Map() }
+}
 
 pub fn Trial.is_over(self) -> Bool { @dinner.ticks >= length }
 
@@ -30,4 +32,11 @@ fn Trial.tick(edit self) {
       @first_ticks[trouble] = @dinner.ticks
     }
   }
+}
+
+// Returns the dinner as it was at this tick, dice and all.
+pub fn Trial.rewound_to(self, tick: Int) -> Dinner {
+  var dinner = copy @start
+  while dinner.ticks < tick { dinner.tick() }
+  dinner
 }
