@@ -5,6 +5,7 @@ import ./dinner { Dinner }
 import ./lessons { Lesson }
 import ./manners { Manners }
 import ./seating
+import ./trial { Onset }
 import ./utensil { Kind, Utensil }
 
 // In ticks a second.
@@ -15,6 +16,8 @@ pub type Dialog = closed | manners | utensils | help | comparison(Comparison)
 pub type App {
   // This is none once the user has changed the table or its pace, since the hint may then be wrong.
   pub readonly lesson: Lesson?,
+  // The trouble that a replay comes to. This is none once dinner has strayed from the replay.
+  pub readonly foretold: Onset? = none,
   pub readonly dinner: Dinner,
   pub readonly selected: Size = 0,
   pub is_paused: Bool = false,
@@ -37,7 +40,10 @@ pub fn App.open(edit self, lesson: Lesson) {
 }
 
 // The dice aren't reset, so a dinner that involves chance goes differently this time.
-pub fn App.restart(edit self) { @dinner = Dinner(@dinner.diners, @dinner.timing) }
+pub fn App.restart(edit self) {
+  @dinner = Dinner(@dinner.diners, @dinner.timing)
+  @foretold = none
+}
 
 pub fn App.tick(edit self) { @dinner.tick() }
 
@@ -52,7 +58,7 @@ pub fn App.slow_down(edit self) { @speed = max(@speed - 1, 0) }
 
 pub fn App.switch_pace(edit self) {
   @dinner.timing.pace = if @dinner.timing.pace is :lockstep { :natural } else { :lockstep }
-  @lesson = none
+  (@lesson, @foretold) = (none, none)
 }
 
 pub fn App.diner(self) -> read Diner { @dinner.diners[@selected] }
@@ -67,11 +73,13 @@ pub fn App.open_manners_menu(edit self) {
 }
 
 pub fn App.teach(edit self, manners: Manners) {
+  if @diner().manners != manners { @foretold = none }
   @dinner.teach(@selected, manners)
   (@lesson, @dialog) = (none, :closed)
 }
 
 pub fn App.teach_everyone(edit self, manners: Manners) {
+  if @dinner.diners.any(diner => diner.manners != manners) { @foretold = none }
   for seat in 0..@dinner.diners.size { @dinner.teach(seat, manners) }
   (@lesson, @dialog) = (none, :closed)
 }
@@ -79,13 +87,13 @@ pub fn App.teach_everyone(edit self, manners: Manners) {
 pub fn App.change_appetite(edit self) {
   next = Appetite.all[(Int(@diner().appetite) + 1) % Appetite.all.size]
   @dinner.set_appetite(@selected, next)
-  @lesson = none
+  (@lesson, @foretold) = (none, none)
 }
 
 pub fn App.add_diner(edit self) {
   seating.add_diner(edit @dinner, after: @selected)
   @selected += 1
-  @lesson = none
+  (@lesson, @foretold) = (none, none)
 }
 
 // The last diner stays, since a newcomer needs someone to sit beside.
@@ -93,7 +101,7 @@ pub fn App.remove_diner(edit self) {
   if @dinner.diners.size == 1 { return }
   seating.remove_diner(edit @dinner, @selected)
   @selected = max(@selected - 1, 0)
-  @lesson = none
+  (@lesson, @foretold) = (none, none)
 }
 
 pub fn App.open_utensils(edit self) {
@@ -112,14 +120,23 @@ pub fn App.add_utensil(edit self, kind: Kind) {
 pub fn App.toggle_need(edit self, utensil: Utensil) {
   is_needed = not @diner().needs.has(utensil)
   seating.set_need(edit @dinner, @selected, utensil, is_needed)
-  @lesson = none
+  (@lesson, @foretold) = (none, none)
 }
 
 pub fn App.set_everyones_need(edit self, utensil: Utensil, is_needed: Bool) {
+  if @dinner.diners.any(diner => diner.needs.has(utensil) != is_needed) { @foretold = none }
   for seat in 0..@dinner.diners.size { seating.set_need(edit @dinner, seat, utensil, is_needed) }
   @lesson = none
 }
 
 pub fn App.open_comparison(edit self) {
   (@dialog, @choice) = (:comparison(Comparison(@dinner.diners, @dinner.timing.pace)), 0)
+}
+
+// Replays the highlighted row of the comparison, if it's complete.
+pub fn App.replay_choice(edit self) {
+  :comparison(compared) = @dialog else return
+  replay = compared.rows[@choice].replay() else return
+  (@lesson, @foretold, @dinner) = (none, replay.onset, replay.dinner)
+  (@is_paused, @dialog) = (true, :closed)
 }

@@ -112,7 +112,8 @@ fn compare_manners(edit app: App) {
       })
 
       ui.label(" Ten dinners of 1,000 ticks each. 0/10 doesn't prove that it can't happen.")
-      key_row([("↑↓", "choose"), ("esc", "back to dinner")])
+      key_row([("↑↓", "choose"), ("enter", "replay"), ("esc", "back to dinner")])
+      if ui.is_pressed(:enter) { app.replay_choice() }
       close_on_escape(edit app)
     },
   )

@@ -1,4 +1,4 @@
-import ./player { Player, down, escape, right, up }
+import ./player { Player, comparing, down, escape, right, up }
 
 test "the menu explains all the manners, and Escape changes nothing" {
   var player = Player("...m{down}")
@@ -67,24 +67,6 @@ test "the help fits a small window, and leads to the lessons" {
 test "the help's cure for a livelock works" {
   player = Player("2" + ".".repeat(20) + "m{down}\r" + ".".repeat(60))
   expect not player.sees("LIVELOCK") and player.app.dinner.diners.any(diner => diner.meals > 0)
-}
-
-fn comparing(keys: Str) -> Player {
-  var player = Player(keys)
-  player.compare()
-  player
-}
-
-// Returns the comparison's headings and rows, with one space between words.
-fn Player.reads_table(self) -> List<Text> {
-  screen = @frame.text()
-  lines = screen.lines()
-  top = lines.find_where(line => line.contains("Fewest")) else return []
-  lines[top..top + 9].map(line => inside_dialog(line))
-}
-
-fn inside_dialog(line: Str) -> Text {
-  (line.split_text("│").get(1) else "").words().list().join(" ")
 }
 
 test "lesson 1's comparison is the same at any tick" {
@@ -184,10 +166,23 @@ test "with 100 diners, keys are answered while the rows are still to come" {
   var player = Player(" 6{"a".repeat(95)}pc")
   player.watch_for(10ms)
   expect player.reads_table()[1..].all(row => row.ends_with(" …"))
-  player.press(down)
-  expect ui.highlighted_text(player.frame).contains("left first")
+  player.press("{down}\r")
+  expect player.sees("Fewest") and ui.highlighted_text(player.frame).contains("left first")
   player.press(escape)
-  expect not player.sees("Fewest")
+  expect not player.sees("Fewest") and player.sees("asks waiter · greedy eater")
+}
+
+test "a row can be chosen as soon as it's complete, and no sooner" {
+  var player = Player(" 1c")
+  while player.reads_table()[1].ends_with("…") {
+    player.press("\r")
+    expect player.sees("Fewest")
+    player.watch_for(10ms)
+  }
+
+  expect player.reads_table()[2] == "left first …"
+  player.press("\r")
+  expect player.sees("The first DEADLOCK is at tick 3.") and not player.sees("Fewest")
 }
 
 test "the keys and the help mention the comparison" {

@@ -49,4 +49,23 @@ pub fn Player.compare(edit self) {
   while @app.dialog is :comparison(compared) and not compared.is_complete() { @watch_for(10ms) }
 }
 
+// Starts the program, presses these keys, and then compares.
+pub fn comparing(keys: Str) -> Player {
+  var player = Player(keys)
+  player.compare()
+  player
+}
+
 pub fn Player.sees(self, text: Str) -> Bool { @frame.text().contains(text) }
+
+// Returns the comparison's headings and rows, with one space between words.
+pub fn Player.reads_table(self) -> List<Text> {
+  screen = @frame.text()
+  lines = screen.lines()
+  top = lines.find_where(line => line.contains("Fewest")) else return []
+  lines[top..top + 9].map(line => inside_dialog(line))
+}
+
+fn inside_dialog(line: Str) -> Text {
+  (line.split_text("│").get(1) else "").words().list().join(" ")
+}

@@ -88,13 +88,21 @@ fn header(app: App) {
   bar = Style { color: :numbered(230), background: picture.wood }
   speed = if app.is_paused { "paused" } else { "{app.ticks_a_second()}/s" }
   title = app.lesson.map(lesson => "{lesson.digit()}. {lesson.title}") else "Your own table"
-  hint =
-    app.lesson?.hint() else "Changes take effect at once. Press r to see this table from the start."
   ui.row(style: bar, () => {
     ui.label(" Table Manners ", style: Style { ..bar, bold: true })
     ui.label(" {title}", style: bar, width: :fill)
     ui.label("tick {app.dinner.ticks} · {app.dinner.timing.pace} · {speed} ", style: bar)
   })
 
-  ui.label(" {hint}", style: Style { italic: true })
+  ui.label(" {hint(app)}", style: Style { italic: true })
+}
+
+fn hint(app: App) -> Text {
+  if app.lesson is some(lesson) {
+    lesson.hint()
+  } else if app.foretold is some(onset) {
+    "The first {onset.trouble.title} is at tick {onset.tick}. Press . to step, or space to run."
+  } else {
+    "Changes take effect at once. Press r to see this table from the start."
+  }
 }
