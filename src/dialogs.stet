@@ -92,31 +92,26 @@ fn handle_tray_keys(edit app: App) {
 
 fn compare_manners(edit app: App) {
   pace = if app.dinner.timing.pace is :lockstep { "in lockstep" } else { "at a natural pace" }
-  ui.dialog(
-    "comparison",
-    "All the manners at this table, {pace}",
-    width: :fixed(78),
-    gap: 1,
-    () => {
-      :comparison(compared) = edit app.dialog else return
+  title = "All the manners at this table, {pace}"
+  ui.dialog("comparison", title, width: :fixed(78), gap: 1, () => {
+    :comparison(compared) = edit app.dialog else return
 
-      // The work is done a little at a time, so that keys are answered in between.
-      if not compared.is_complete() and ui.every("work", 1ms) { compared.advance() }
+    // The work is done a little at a time, so that keys are answered in between.
+    if not compared.is_complete() and ui.every("work", 1ms) { compared.advance() }
 
-      ui.column(() => {
-        column_headings()
-        rows = compared.rows
-        app.choice = ui.list("rows", rows.size, app.choice, height: :fixed(rows.size), index => {
-          show_row(rows[index])
-        })
+    ui.column(() => {
+      column_headings()
+      rows = compared.rows
+      app.choice = ui.list("rows", rows.size, app.choice, height: :fixed(rows.size), index => {
+        show_row(rows[index])
       })
+    })
 
-      ui.label(" Ten dinners of 1,000 ticks each. 0/10 doesn't prove that it can't happen.")
-      key_row([("↑↓", "choose"), ("enter", "replay"), ("esc", "back to dinner")])
-      if ui.is_pressed(:enter) { app.replay_choice() }
-      close_on_escape(edit app)
-    },
-  )
+    ui.label(" Ten dinners of 1,000 ticks each. 0/10 doesn't prove that it can't happen.")
+    key_row([("↑↓", "choose"), ("enter", "replay"), ("esc", "back to dinner")])
+    if ui.is_pressed(:enter) { app.replay_choice() }
+    close_on_escape(edit app)
+  })
 }
 
 const headings: List<Text> = [

@@ -35,6 +35,19 @@ fn main() {
   terminal.add("+3".bytes)
   wait_for(terminal, edit screen, "STARVATION")
 
+  // The comparison fills in by itself, and a row of it can be replayed.
+  terminal.add("1c".bytes)
+  wait_for(terminal, edit screen, "asks waiter    199")
+  terminal.add("\r".bytes)
+  wait_for(terminal, edit screen, "The first DEADLOCK is at tick 3.")
+
+  // With 100 diners, "all or none" is seconds of work away when the first row is ready. So if Enter
+  // does nothing there, the keys were answered in the middle of that work.
+  terminal.add("6{"a".repeat(95)}pc".bytes)
+  wait_for(terminal, edit screen, "0/10      0/10")
+  terminal.add("{"\x1b[B".repeat(6)}\r\x1bg ".bytes)
+  wait_for(terminal, edit screen, "asks waiter · light eater")
+
   // A banquet of 300 freezes too, and thaws once everyone asks the waiter.
   terminal.add("1{"a".repeat(295)}r".bytes)
   wait_for(terminal, edit screen, "296/300")
