@@ -1,10 +1,10 @@
 // Tries each kind of manners at one table, over ten dinners.
 import ./diner { Diner }
-import ./dinner { Dinner }
+import ./dinner { Dinner, has_no_record }
 import ./lessons
 import ./manners { Manners }
 import ./timing { Pace, Timing }
-import ./trial { Onset, Trial }
+import ./trial { Onset, Trial, first_appears, is_spared, left_alone }
 import ./verdict { Trouble }
 
 pub const dinners_per_row = 10
@@ -29,33 +29,92 @@ pub data Replay { dinner: Dinner, onset: Onset? }
 
 // With no manners, everyone keeps their own.
 pub type Row { pub readonly manners: Manners?, trials: List<Trial> }
+  claim @trials.size == 10
 
 fn Row.new(diners: [Diner], pace: Pace, manners: Manners?) -> Row {
-  guests = diners.map(diner => Diner { ..diner, manners: manners else diner.manners })
+  claim result.manners == manners
+  claim every trial in result.trials {
+    trial.start.timing.pace == pace and is_same_table(trial.start.diners, diners, manners)
+  }
+
   trials = List.filled_by(dinners_per_row, index => {
-    Trial(Dinner(guests, Timing(pace, lessons.seed + u64(index))))
+    Trial(lay_dinner(diners, manners, Timing(pace, lessons.seed + u64(index))))
   })
 
   Row { manners, trials }
+}
+
+fn lay_dinner(diners: [Diner], manners: Manners?, timing: Timing) -> Dinner {
+  claim result.timing.pace == timing.pace and is_same_table(result.diners, diners, manners)
+
+  Dinner(diners.map(diner => Diner { ..diner, manners: manners else diner.manners }), timing)
+}
+
+spec fn is_same_table(guests: [Diner], diners: [Diner], manners: Manners?) -> Bool {
+  guests.size == diners.size and every seat, guest in guests {
+    guest.name == diners[seat].name
+      and guest.needs == diners[seat].needs
+      and guest.appetite == diners[seat].appetite
+      and guest.manners == (manners else diners[seat].manners)
+      and has_no_record(guest)
+  }
 }
 
 fn Row.is_complete(self) -> Bool { @trials.all(trial => trial.is_over()) }
 
 // Returns none until the row is complete.
 pub fn Row.figures(self) -> Figures? {
-  if not @is_complete() { return none }
-  meals = @trials.flat_map(trial => trial.dinner.diners.map(diner => diner.meals))
-  waits = @trials.flat_map(trial => trial.dinner.diners.map(diner => diner.longest_wait))
-  Figures {
-    meals: meals.sum() / dinners_per_row,
-    fewest: meals.min() else panic("a table is never empty"),
-    longest_wait: waits.max() else panic("a table is never empty"),
-    troubled: Trouble.all.map(trouble => @trials.count(trial => trial.onset(trouble) is not none)),
+  claim (result is not none) == every trial in @trials { trial.dinner.ticks == 1000 }
+  claim if result is some(figures) {
+    figures.meals == @trials.sum(trial => trial.dinner.diners.sum(diner => diner.meals)) / 10
   }
+
+  claim if result is some(figures) { is_fewest(figures.fewest, @trials) }
+  claim if result is some(figures) { is_longest(figures.longest_wait, @trials) }
+  claim if result is some(figures) {
+    figures.troubled.size == 3 and every index, trouble in Trouble.all {
+      figures.troubled[index] == @trials.count(trial => not is_spared(trial.start, trouble, 1000))
+    }
+  }
+
+  if not @is_complete() { return none }
+  Figures {
+    meals: @trials.sum(trial => trial.dinner.diners.sum(diner => diner.meals)) / dinners_per_row,
+    fewest: least(@trials.map(trial => least(trial.dinner.diners.map(diner => diner.meals)))),
+    longest_wait: most(
+      @trials.map(trial => most(trial.dinner.diners.map(diner => diner.longest_wait)))
+    ),
+    troubled: Trouble.all.map(trouble => count_troubled(@trials, trouble)),
+  }
+}
+
+fn count_troubled(trials: [Trial], trouble: Trouble) -> Int {
+  proved require every trial in trials { trial.is_over() }
+
+  claim result == trials.count(trial => not is_spared(trial.start, trouble, 1000))
+
+  trials.count(trial => trial.onset(trouble) is not none)
+}
+
+fn least(numbers: [Int]) -> Int { numbers.min() else panic("a table is never empty") }
+
+fn most(numbers: [Int]) -> Int { numbers.max() else panic("a table is never empty") }
+
+spec fn is_fewest(meals: Int, trials: [Trial]) -> Bool {
+  (every trial in trials { trial.dinner.diners.all(diner => diner.meals >= meals) })
+    and any trial in trials { trial.dinner.diners.any(diner => diner.meals == meals) }
+}
+
+spec fn is_longest(wait: Int, trials: [Trial]) -> Bool {
+  (every trial in trials { trial.dinner.diners.all(diner => diner.longest_wait <= wait) })
+    and any trial in trials { trial.dinner.diners.any(diner => diner.longest_wait == wait) }
 }
 
 // Returns the first dinner that had the row's worst trouble, or none until the row is complete.
 pub fn Row.replay(self) -> Replay? {
+  claim (result is not none) == every trial in @trials { trial.dinner.ticks == 1000 }
+  claim if result is some(replay) { replays_the_worst(replay, @trials) }
+
   if not @is_complete() { return none }
   for trouble in Trouble.all {
     for trial in @trials {
@@ -65,6 +124,26 @@ pub fn Row.replay(self) -> Replay? {
   }
 
   Replay { dinner: @trials[0].rewound_to(0), onset: none }
+}
+
+spec fn are_spared(trials: [Trial], trouble: Trouble) -> Bool {
+  every trial in trials { is_spared(trial.start, trouble, 1000) }
+}
+
+spec fn replays_the_worst(replay: Replay, trials: [Trial]) -> Bool {
+  if replay.onset is some(onset) {
+    (onset.trouble is :deadlock or are_spared(trials, :deadlock))
+      and (onset.trouble is not :starvation or are_spared(trials, :livelock))
+      and any index, trial in trials {
+        are_spared(trials[..index], onset.trouble)
+          and onset.tick <= 1000
+          and first_appears(trial.start, onset.trouble, onset.tick)
+          and replay.dinner == left_alone(trial.start, max(onset.tick - 10, 0))
+      }
+  } else {
+    (every trouble: Trouble { are_spared(trials, trouble) })
+      and trials.first()?.start == replay.dinner
+  }
 }
 
 pub type Comparison { pub readonly rows: List<Row> }
@@ -78,6 +157,13 @@ pub fn Comparison.is_complete(self) -> Bool { @rows.all(row => row.is_complete()
 
 // Does a little more of the work, on the first dinner that isn't over.
 pub fn Comparison.advance(edit self) {
+  claim @rows.size == old @rows.size
+  claim every index, row in @rows {
+    row.manners == (old @rows)[index].manners and every number, trial in row.trials {
+      trial.start == (old @rows)[index].trials[number].start
+    }
+  }
+
   edit row = @rows.first_where(row => not row.is_complete()) else return
   edit trial = row.trials.first_where(trial => not trial.is_over()) else return
   trial.run(ticks_at_a_time(trial.dinner.diners))
