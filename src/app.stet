@@ -5,7 +5,7 @@ import ./dinner { Dinner }
 import ./lessons { Lesson }
 import ./manners { Manners }
 import ./seating
-import ./trial { Onset }
+import ./trial { Onset, is_on_course }
 import ./utensil { Kind, Utensil }
 
 // In ticks a second.
@@ -32,6 +32,8 @@ pub type App {
   claim @speed < speeds.size
   // A lesson is only ever shown at its own pace.
   claim if @lesson is some(lesson) { @dinner.timing.pace == lesson.pace }
+  // **A replay's hint is true,** for as long as it's shown.
+  claim if @foretold is some(onset) { is_on_course(@dinner, onset) }
 
 pub fn App.new() -> App { App { lesson: :deadlock, dinner: Lesson.deadlock.dinner() } }
 
@@ -130,6 +132,8 @@ pub fn App.set_everyones_need(edit self, utensil: Utensil, is_needed: Bool) {
 }
 
 pub fn App.open_comparison(edit self) {
+  claim @dinner == old @dinner
+
   (@dialog, @choice) = (:comparison(Comparison(@dinner.diners, @dinner.timing.pace)), 0)
 }
 
@@ -137,6 +141,7 @@ pub fn App.open_comparison(edit self) {
 pub fn App.replay_choice(edit self) {
   :comparison(compared) = @dialog else return
   replay = compared.rows[@choice].replay() else return
+  if replay.dinner.diners.size != @dinner.diners.size { panic("the table changed while compared") }
   (@lesson, @foretold, @dinner) = (none, replay.onset, replay.dinner)
   (@is_paused, @dialog) = (true, :closed)
 }

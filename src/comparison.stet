@@ -4,7 +4,7 @@ import ./dinner { Dinner, has_no_record }
 import ./lessons
 import ./manners { Manners }
 import ./timing { Pace, Timing }
-import ./trial { Onset, Trial, first_appears, is_spared, left_alone }
+import ./trial { Onset, Trial, first_appears, is_on_course, is_spared, left_alone }
 import ./verdict { Trouble }
 
 pub const dinners_per_row = 10
@@ -114,6 +114,9 @@ spec fn is_longest(wait: Int, trials: [Trial]) -> Bool {
 pub fn Row.replay(self) -> Replay? {
   claim (result is not none) == every trial in @trials { trial.dinner.ticks == 1000 }
   claim if result is some(replay) { replays_the_worst(replay, @trials) }
+  claim if result is some(replay) and replay.onset is some(onset) {
+    is_on_course(replay.dinner, onset)
+  }
 
   if not @is_complete() { return none }
   for trouble in Trouble.all {

@@ -115,6 +115,7 @@ fn exchange(edit dinner: Dinner, seat: Size, given_up: Utensil, taken_up: Utensi
 // A new need goes on the right of the others.
 pub fn set_need(edit dinner: Dinner, seat: Size, utensil: Utensil, is_needed: Bool) {
   claim keeps_records(old dinner.diners, dinner.diners)
+  claim if (old dinner.diners)[seat].needs.has(utensil) == is_needed { dinner == old dinner }
 
   var needs = dinner.diners[seat].needs
   if is_needed { needs.push_unique(utensil) } else { needs.retain(other => other != utensil) }

@@ -36,6 +36,15 @@ pub spec fn first_appears(start: Dinner, trouble: Trouble, tick: Int) -> Bool {
   tick >= 1 and is_spared(start, trouble, tick - 1) and not is_spared(start, trouble, tick)
 }
 
+// The dinner has been left alone since a start that leads to this onset.
+pub spec fn is_on_course(dinner: Dinner, onset: Onset) -> Bool {
+  any start: Dinner {
+    dinner == left_alone(start, dinner.ticks)
+      and first_appears(start, onset.trouble, onset.tick)
+      and dinner.ticks >= 0
+  }
+}
+
 fn ticked(take dinner: Dinner) -> Dinner {
   claim result.ticks == old dinner.ticks + 1
 
@@ -84,7 +93,7 @@ fn Trial.tick(edit self) {
 
 // Returns the dinner as it was at this tick, dice and all.
 pub fn Trial.rewound_to(self, tick: Int) -> Dinner {
-  claim result == left_alone(@start, tick)
+  claim result == left_alone(@start, tick), result.ticks == max(tick, 0)
 
   var dinner = copy @start
   for done in 0..tick {
