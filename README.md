@@ -20,6 +20,7 @@ It wants a UTF-8 terminal of 80 by 24 or more. That size has room to draw about 
 | space, `.`, `+`, `-` | Pause, take one step, go faster or go slower. |
 | `p` | Switch between lockstep and a natural, uneven pace. |
 | `r` | Restart dinner at this table. |
+| `c` | Compare all the manners at this table, and replay what went wrong. |
 | `?`, `q` | Get help, or quit. |
 
 To begin, watch the first table freeze. Then press `m`, choose "backs off" and press Enter: one
@@ -31,6 +32,27 @@ of thumb, three retreats running and three meals for each rival, and are withdra
 Polite diners who crowd round the same utensils can be named for a moment, even where their dance
 would end by itself. If a meal or a deadlock gets in the way of a dance, the livelock's notice can
 linger until a dancer next backs off.
+
+## Comparing manners
+
+One dinner can mislead, so `c` tries the present table, with its needs, appetites and pace, over ten
+dinners of 1,000 ticks. It does that with the manners as they are, and then with each of the seven
+taught to everyone. The ten have different dice, which are the same for every row and every time.
+
+| Column | What it gives |
+|-|-|
+| Meals | The whole table's meals in a dinner, averaged over the ten and rounded down. |
+| Fewest | The fewest meals that any diner had in any one dinner. |
+| Longest wait | The longest of any diner in any dinner, including one that hasn't ended. |
+| Deadlock, Livelock, Starvation | How many of the dinners had that notice, even for a moment. |
+
+0/10 doesn't prove that it can't happen. Dinner stands still until Esc or `q` closes the comparison.
+A row shows "…" until it's complete. A lesson's rows take a fraction of a second, and those of 100
+diners about ten seconds.
+
+Enter gives the table the highlighted row's manners, and replays the first dinner that had its worst
+trouble: deadlock, else livelock, else starvation. It's paused ten ticks before that notice, and the
+hint gives the tick. A row with no trouble gives its first dinner, from the start.
 
 ## What's proved
 
@@ -78,6 +100,19 @@ rivals are the others who need any of the same utensils.
 **Lessons**
 - For as long as a lesson is open, dinner runs at that lesson's pace.
 
+**The comparison and its replays**
+- A row has ten dinners. Each starts with nothing on anyone's record, at the table and the pace that
+  the row was given, and with the row's manners.
+- A row has figures, and can be replayed, just when all ten have run for 1,000 ticks. Each figure is
+  then what its column says. A dinner counts toward a trouble just if the banner would have been
+  given that notice at one of its ticks.
+- A replay is the first of the ten with the row's worst trouble, exactly as it stood ten ticks before
+  that notice first appeared, or at tick 0 if there weren't ten. That includes its dice. With no
+  trouble, it's the first dinner at tick 0.
+- For as long as a replay's trouble is foretold, dinner is on a course in which that trouble first
+  appears at just the tick foretold.
+- Opening the comparison leaves dinner and its dice as they were.
+
 **Where the proofs stop.** Only a deadlock is proved to last. A livelock or starvation may end by
 itself just after it's announced. The banner is given a notice of deadlock, livelock or starvation
 just when one is found, and its names are laid out on three lines at most. Nothing else is proved
@@ -96,7 +131,11 @@ change of generated dinners, in which diners come, go, and get other manners and
 - That everyone gets their turn, each kind of manners does what the menu says, and each lesson shows
   what it promises.
 - That a lesson's title and hint go as soon as its table or its pace is changed.
-- Which forks are laid and cleared when someone comes or goes.
+- That the comparison's eight rows are given the present table, which dice they get, and that they're
+  all completed. That a replay has as many diners as the table is checked on every call.
+- That dinner stands still while the comparison is open, and is unchanged when it's closed.
+- That a replay's hint reads as foretold, and goes with just the keys that should end it.
+ laid and cleared when someone comes or goes.
 - That everyone in trouble is named whole in its notice or counted in "… and N more", and nobody
   else is. This is read back from generated banners of 80 to 160 columns.
 - The keys, and the rest of the drawing, including the diners' labels, both ends of each arrow, and
