@@ -117,7 +117,8 @@ rivals are the others who need any of the same utensils.
 itself just after it's announced. The banner is given a notice of deadlock, livelock or starvation
 just when one is found, and its names are laid out on three lines at most. Nothing else is proved
 about what's drawn, or which change a key makes. The utensil that a diner reaches for next is proved
-to be one that they need and lack, but which one their manners choose is only tested.
+to be one that they need and lack, but which one their manners choose is only tested. The proofs
+take it that each tick and each verdict is worked out without a panic.
 
 ## What's only tested
 
