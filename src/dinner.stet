@@ -256,6 +256,7 @@ pub fn Dinner.teach(edit self, seat: Size, manners: Manners) {
   claim keeps_records(old @diners, @diners)
   claim @diners[seat].manners == manners
   claim old @diners[seat].manners == manners or has_no_courtesies(@diners)
+  claim if old @diners[seat].manners == manners { self == old self }
 
   if @diners[seat].manners == manners { return }
   @diners[seat].start_over()
