@@ -1,10 +1,10 @@
 # Notes
 
 ## Open questions
-- Does rule 10's exception cover a notice that only begins in that gap? Very rarely, one dancer's
-  third retreat closes a circle after a stubborn diner who's behind a meal has taken another dancer's
-  fork. LIVELOCK then appears, and goes when that dancer next backs off. It's left so, since a
-  livelock is to be withdrawn no sooner than it was.
+- Should `s` be able to take a utensil from someone who's eating with it? The ticket has the holder
+  carry on with what they were doing, but a meal can't go on without it, by rule 2. So for now `s`
+  does nothing there. The other way is to cut the meal short, and then a holder who takes all or
+  none would have to put down the rest too, though a snatch is to move just one utensil.
 
 ## Rules that must always hold
 1. A utensil has at most one holder.
@@ -20,14 +20,18 @@
    reach the last bite of three times as many meals as there are rivals.
 9. Everyone in a deadlock, a livelock or starvation is either named in its notice or counted in its
    "N more", and nobody else is.
-10. Courtesy is never blamed for a wait that a meal or a deadlock is causing, except that a livelock
-    that's already announced can linger until a dancer next backs off.
+10. Courtesy is never blamed for a wait that a meal or a deadlock is causing, except in the gap
+    between that getting in a dancer's way and the dancer's next backing off. A livelock's notice can
+    linger or first appear in that gap, so long as it goes when that dancer next backs off.
 11. Every figure in a row of the comparison is true of its ten dinners, by the same rules as the
     chart and the banner.
 12. A replay that's left alone is, tick for tick, the dinner that was counted. Its trouble first
     appears at just the tick that its hint gives.
 13. Opening and closing the comparison changes nothing about dinner, including what its dice will do
     next.
+14. A snatch moves just one utensil, from the diner that the snatcher's arrow pointed to. Everyone's
+    manners and needs stay the same.
+15. When `s` snatches nothing, dinner, the lesson and the hint are all unchanged.
 
 ## Other rules
 
@@ -36,7 +40,7 @@
 - A wait is measured in ticks, from getting hungry to the first bite, and includes backing off.
 - The waiter lets someone go out of turn if they need nothing that an earlier customer does, and has
   no say over diners with other manners.
-- A stubborn diner can be part of a livelock, if polite ones keep snatching what they want.
+- A stubborn diner can be part of a livelock, if polite ones keep picking up what they want.
 - Backing off from a stubborn diner who's stuck behind a meal or a deadlock starts the count toward
   a livelock again, however long the line of stubborn diners is. A meal or a deadlock that isn't in
   a diner's way makes no difference to it.
@@ -44,6 +48,14 @@
   called starving.
 - A diner whose manners or needs change puts everything down. A meal that this cuts short doesn't
   count. After such a change, or when someone comes or goes, a livelock has to show itself again.
+- Only a stubborn diner ("left first", "right first" or "by number") snatches, and only while they
+  wait for someone who isn't eating. It takes no tick and no dice, whether dinner is running or
+  paused. The holder keeps everything else and carries on, and the snatcher goes on at their turn in
+  the next tick.
+- A snatch leaves the chart and the counts toward starvation as they are, but a livelock has to show
+  itself again. It ends the lesson or a replay's hint, as a change to the table does.
+- A snatch can leave its holder with utensils out of their usual order. They then reach for the first
+  that they lack, so even diners who all go by number can deadlock.
 - When a diner loses a rival, because someone leaves or needs change, their starvation is counted
   afresh. A rival's meal counts toward it on reaching its last bite, even if it's then cut short.
 - A newcomer sits on the selected diner's right, and copies their manners and appetite. They share a
@@ -68,5 +80,5 @@
   starvation. It's paused ten ticks before that notice, but never before tick 0. A row with no
   trouble gives its first dinner, at tick 0.
 - A replay's hint stays after its tick has passed. It goes with a change to the table or its pace, a
-  restart, a lesson or another replay. Giving diners the manners or needs that they already have
-  isn't a change, so the hint stays, though it would end a lesson.
+  snatch, a restart, a lesson or another replay. Giving diners the manners or needs that they
+  already have isn't a change, so the hint stays, though it would end a lesson.
