@@ -31,7 +31,7 @@ Livelock and starvation both mean "for ever", which a running dinner can't show.
 of thumb, three retreats running and three meals for each rival, and are withdrawn if they end.
 Polite diners who crowd round the same utensils can be named for a moment, even where their dance
 would end by itself. If a meal or a deadlock gets in the way of a dance, the livelock's notice can
-linger until a dancer next backs off.
+linger, or even first appear, before that dancer next backs off. It goes when they do.
 
 ## Comparing manners
 

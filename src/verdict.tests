@@ -301,6 +301,26 @@ test "a livelock that a meal has cut into lingers until a dancer next backs off"
   expect dinner.diners[1].activity is :yielding and Verdict(dinner.diners) == all_is_well
 }
 
+test "a livelock may first appear after a meal has cut in, and goes when that dancer backs off" {
+  var dinner = in_lockstep([
+    guest([3, 5, 1, 4], :back_off, :greedy),
+    guest([6, 4], :wait, :light),
+    guest([5, 2, 6], :wait, :greedy),
+    guest([3, 6, 4, 2], :back_off, :light),
+    guest([6, 1, 2], :back_off, :light),
+  ])
+
+  // The first dancer will want fork 5, which is held behind a meal, when the other backs off again.
+  run(edit dinner, 23)
+  expect Verdict(dinner.diners) == all_is_well
+  dinner.tick()
+  expect beyond_courtesy(dinner.diners).has(fork(5)) and dinner.diners[3].activity is :yielding
+  expect Verdict(dinner.diners).livelocks == [[0, 3]]
+
+  dinner.tick()
+  expect dinner.diners[0].activity is :yielding and Verdict(dinner.diners) == all_is_well
+}
+
 // This is what the help page says that starvation means.
 test "a starving diner has waited through three meals for each of their present rivals" (
   evening: AnyEvening,
