@@ -10,7 +10,7 @@ import ./verdict {
   Sightings, Verdict, counts_courtesies, is_sound, rival_meals_have_rivals, rivals_on_last_bite,
   sightings_are_current,
 }
-import ./waiting { has_arrow, is_deadlock, is_stuck_on, same_waits_same_lines, waits_for }
+import ./waiting { has_arrow, is_deadlock, is_stuck_on, same_waits_same_lines, stuck_on, waits_for }
 
 pub type Dinner {
   pub readonly diners: List<Diner>,
@@ -310,6 +310,19 @@ pub fn Dinner.dismiss(edit self, seat: Size) {
   @end_rivalries(seat, new_needs: [])
   @forget_courtesies()
   _ = @diners.remove(seat)
+}
+
+// Passes the utensil that a stubborn diner is waiting for from its holder to them, and returns
+// whether it did. Nothing is taken from someone who's eating, since a meal requires everything.
+pub fn Dinner.snatch(edit self, seat: Size) -> Bool {
+  other = stuck_on(@diners, @diners[seat]) else return false
+  if @diners[other].is_eating() { return false }
+
+  utensil = @diners[seat].next_utensil() else panic("someone who's stuck wants a utensil")
+  @diners[other].held.retain(kept => kept != utensil)
+  @diners[seat].held.push(utensil)
+  @forget_courtesies()
+  true
 }
 
 // A livelock has to show itself again after a change that may have cured it.
