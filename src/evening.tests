@@ -7,6 +7,7 @@ import ./manners { Manners }
 import ./seating
 import ./timing { Pace }
 import ./utensil { Utensil }
+import ./waiting
 
 // A number that picks a seat or a utensil, by counting round those that there are at the time.
 pub type Pick = Int where 0 <= it < 12
@@ -19,6 +20,7 @@ pub type Change =
   | set_everyones_need(utensil: Pick, is_needed: Bool)
   | add_diner(seat: Pick)
   | remove_diner(seat: Pick)
+  | snatch(waiting_diner: Pick)
   | set_pace(Pace)
   | restart
 
@@ -88,6 +90,7 @@ fn apply(edit dinner: Dinner, change: Change) {
     }
     :add_diner(seat) => seating.add_diner(edit dinner, after: seat % size)
     :remove_diner(seat) => if size > 1 { seating.remove_diner(edit dinner, seat % size) }
+    :snatch(pick) => _ = dinner.snatch(pick_waiting_diner(dinner, pick))
     :set_pace(pace) => dinner.timing.pace = pace
     :restart => dinner = Dinner(dinner.diners, dinner.timing)
   }
@@ -98,4 +101,11 @@ fn pick_utensil(dinner: Dinner, pick: Pick) -> Utensil {
   laid = seating.utensils(dinner.diners)
   choices = [seating.new_utensil(:spoon, laid)] + laid
   choices[pick % choices.size]
+}
+
+// Returns the seat of someone who has an arrow, if anyone does, since others never snatch.
+fn pick_waiting_diner(dinner: Dinner, pick: Pick) -> Size {
+  seats: List<Size> = List.filled_by(dinner.diners.size, seat => seat)
+  choices = seats.filter(seat => not waiting.blockers(dinner.diners, seat).is_empty())
+  if choices.is_empty() { pick % seats.size } else { choices[pick % choices.size] }
 }

@@ -24,7 +24,7 @@ test "polite diners in lockstep are in a livelock from their third retreat on" {
   }
 }
 
-test "a stubborn diner is in a livelock if two polite ones keep snatching their fork" {
+test "a stubborn diner is in a livelock if two polite ones keep picking up their fork" {
   var dinner = in_lockstep([
     guest([2, 1, 3], :back_off),
     guest([1, 4, 3], :back_off, :greedy),
@@ -217,17 +217,23 @@ fn company(diners: [Diner]) -> List<(Text, Manners, List<Utensil>)> {
   diners.map(diner => (copy diner.name, diner.manners, copy diner.needs))
 }
 
+fn hands(diners: [Diner]) -> List<List<Utensil>> { diners.map(diner => copy diner.held) }
+
 test "each polite diner in a livelock has backed off three times at this very table" (
   evening: AnyEvening,
 ) {
-  // By name, since the table last changed, and since they ate or a rival's meal was in their way.
+  // By name, since the table last changed or anything was snatched, and since they ate or a rival's
+  // meal was in their way.
   var retreats = Map<Text, Int>()
   evening.play((before, step, diners) => {
     if company(diners) != company(before) or step is :change(:restart) { retreats.clear() }
+    if step is :change(:snatch(_)) and hands(diners) != hands(before) { retreats.clear() }
     eaten_with = diners.filter(diner => diner.is_eating()).flat_map(diner => diner.needs)
     for diner in diners {
       if step is :tick and diner.activity is :yielding { retreats.increment(diner.name) }
-      is_behind_a_meal = diner.needs.get(diner.held.size) is some(next) and eaten_with.has(next)
+      is_behind_a_meal = diner.needs.first_where(utensil => not diner.held.has(utensil))
+          is some(next)
+        and eaten_with.has(next)
       if diner.is_eating() or is_behind_a_meal { retreats[diner.name] = 0 }
     }
 

@@ -53,7 +53,7 @@ fn will_wait_for(diner: Diner, other: Diner) -> Bool {
   }
 
   diner.activity is :reaching
-    and in_order.get(diner.held.size) is some(wanted)
+    and in_order.first_where(utensil => not diner.held.has(utensil)) is some(wanted)
     and other.held.has(wanted)
 }
 
@@ -105,12 +105,12 @@ test "every circle is announced, and just once, however the table changes" (even
 fn expected_arrows(diners: [Diner], seat: Size) -> List<Size> {
   diner = diners[seat]
   if diner.activity is :thinking(_) | :pausing(_) | :eating(_) { return [] }
-  taken = diner.held.size
-  if taken == diner.needs.size { return [] }
+  lacking = diner.needs.filter(utensil => not diner.held.has(utensil))
+  if lacking.is_empty() { return [] }
   wanted: List<Utensil> = match diner.manners {
-    :wait | :back_off | :random_back_off => [diner.needs[taken]]
-    :reversed => [diner.needs.reversed()[taken]]
-    :ordered => [diner.needs.sorted_by(utensil => utensil.number)[taken]]
+    :wait | :back_off | :random_back_off => [lacking[0]]
+    :reversed => [lacking.reversed()[0]]
+    :ordered => [lacking.sorted_by(utensil => utensil.number)[0]]
     :all_or_none | :waiter => diner.needs
   }
 
