@@ -14,7 +14,7 @@ const speeds = [1, 2, 4, 8, 20, 50]
 pub type Dialog = closed | manners | utensils | help | comparison(Comparison)
 
 pub type App {
-  // This is none once the user has changed the table or its pace, since the hint may then be wrong.
+  // This is none after a snatch or a change of table or pace, since the hint may then be wrong.
   pub readonly lesson: Lesson?,
   // The trouble that a replay comes to. This is none once dinner has strayed from the replay.
   pub readonly foretold: Onset? = none,
@@ -104,6 +104,10 @@ pub fn App.remove_diner(edit self) {
   seating.remove_diner(edit @dinner, @selected)
   @selected = max(@selected - 1, 0)
   (@lesson, @foretold) = (none, none)
+}
+
+pub fn App.snatch(edit self) {
+  if @dinner.snatch(@selected) { (@lesson, @foretold) = (none, none) }
 }
 
 pub fn App.open_utensils(edit self) {

@@ -190,6 +190,12 @@ fn glossary() {
       + "At a natural pace, both are left to chance.",
   )
   define(
+    "Snatch",
+    Style {},
+    "During dinner, press s to have a diner who never lets go take what they're waiting for, "
+      + "unless its holder is eating.",
+  )
+  define(
     "Compare",
     Style {},
     "During dinner, press c to compare all the manners at this table, and replay what went wrong.",

@@ -49,6 +49,7 @@ pub fn show(edit app: App) {
     (".", "step"),
     ("+-", "speed"),
     ("p", "pace"),
+    ("s", "snatch"),
     ("r", "restart"),
     ("q", "quit"),
   ])
@@ -68,6 +69,7 @@ fn handle_keys(edit app: App) {
   if ui.is_pressed(:char('g')) { app.change_appetite() }
   if ui.is_pressed(:char('a')) { app.add_diner() }
   if ui.is_pressed(:char('x')) { app.remove_diner() }
+  if ui.is_pressed(:char('s')) { app.snatch() }
 
   if ui.is_pressed(:char(' ')) { app.is_paused = not app.is_paused }
   if ui.is_pressed(:char('.')) {

@@ -48,12 +48,20 @@ fn main() {
   terminal.add("{"\x1b[B".repeat(6)}\r\x1bg ".bytes)
   wait_for(terminal, edit screen, "asks waiter · light eater")
 
-  // A banquet of 300 freezes too, and thaws once everyone asks the waiter.
+  // A banquet of 300 freezes too.
   terminal.add("1{"a".repeat(295)}r".bytes)
   wait_for(terminal, edit screen, "296/300")
   wait_for(terminal, edit screen, "DEADLOCK  Arendt → Foot")
   wait_for(terminal, edit screen, "Zeno … and 278 more")
-  terminal.add("m{"\x1b[B".repeat(6)}e".bytes)
+
+  // A snatch thaws it, and it freezes again when the fork is snatched back.
+  terminal.add(" s".bytes)
+  wait_for(terminal, edit screen, "DINING  0 eating, 300 hungry")
+  terminal.add("\x1b[Bs".bytes)
+  wait_for(terminal, edit screen, "Zeno … and 278 more")
+
+  // It thaws for good once everyone asks the waiter.
+  terminal.add(" m{"\x1b[B".repeat(6)}e".bytes)
   wait_for(terminal, edit screen, "asks waiter · normal eater")
   wait_for(terminal, edit screen, "DINING")
 
