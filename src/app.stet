@@ -1,7 +1,7 @@
 // The program's state. This module knows nothing about the screen.
 import ./comparison { Comparison }
 import ./diner { Appetite, Diner }
-import ./dinner { Dinner }
+import ./dinner { Dinner, can_snatch, moves_one_utensil }
 import ./lessons { Lesson }
 import ./manners { Manners }
 import ./seating
@@ -107,6 +107,14 @@ pub fn App.remove_diner(edit self) {
 }
 
 pub fn App.snatch(edit self) {
+  claim if can_snatch(old @dinner.diners, old @selected) {
+    moves_one_utensil(old @dinner.diners, @dinner.diners, @selected)
+      and @lesson is none
+      and @foretold is none
+  } else {
+    identical(self, old self)
+  }
+
   if @dinner.snatch(@selected) { (@lesson, @foretold) = (none, none) }
 }
 

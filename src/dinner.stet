@@ -23,6 +23,7 @@ pub type Dinner {
   claim eaters_are_equipped(@diners)
   // Nobody holds what they don't need, and those who take all or none never hold just some.
   claim every diner in @diners { holds_only_what_they_may(diner) }
+  claim every diner in @diners { acts_by_their_manners(diner) }
   // The longest wait includes one that hasn't ended, and only the hungry are waiting.
   claim every diner in @diners {
     0 <= diner.wait <= diner.longest_wait and (diner.is_hungry() or diner.wait == 0)
@@ -32,6 +33,15 @@ pub type Dinner {
 spec fn eaters_are_equipped(diners: [Diner]) -> Bool {
   every diner in diners {
     if diner.activity is :eating(_) { holds_everything(diner) }
+  }
+}
+
+// Those who take all or none hold nothing between meals, and the stubborn never say "after you".
+spec fn acts_by_their_manners(diner: Diner) -> Bool {
+  match diner.manners {
+    :all_or_none | :waiter => diner.held.is_empty() or diner.activity is :eating(_)
+    :wait | :reversed | :ordered => diner.activity is not :yielding
+    :back_off | :random_back_off => true
   }
 }
 
@@ -184,8 +194,7 @@ fn Dinner.reach(edit self, seat: Size) {
 
   match @diners[seat].manners {
     :wait | :reversed | :ordered | :back_off | :random_back_off => @reach_for_next(seat)
-    :all_or_none => @reach_for_all(seat)
-    :waiter => if not @is_kept_in_line(seat) { @reach_for_all(seat) }
+    :all_or_none | :waiter => if @may_take_all(seat) { @diners[seat].held = @diners[seat].needs }
   }
 
   @diners[seat].eat_if_ready(edit @timing)
@@ -207,10 +216,9 @@ fn Dinner.reach_for_next(edit self, seat: Size) {
   }
 }
 
-fn Dinner.reach_for_all(edit self, seat: Size) {
-  if @diners[seat].needs.all(utensil => holder(@diners, utensil) is none) {
-    @diners[seat].held = @diners[seat].needs
-  }
+fn Dinner.may_take_all(self, seat: Size) -> Bool {
+  if @diners[seat].manners is :waiter and @is_kept_in_line(seat) { return false }
+  @diners[seat].needs.all(utensil => holder(@diners, utensil) is none)
 }
 
 fn Dinner.is_kept_in_line(self, seat: Size) -> Bool {
@@ -312,9 +320,51 @@ pub fn Dinner.dismiss(edit self, seat: Size) {
   _ = @diners.remove(seat)
 }
 
+// They're stubborn, and their arrow points to someone who isn't eating.
+pub spec fn can_snatch(diners: [Diner], seat: Size) -> Bool {
+  diner = diners.get(seat) else return false
+  diner.manners is (:wait | :reversed | :ordered) and any other in 0..diners.size {
+    waits_for(diners, seat, other) and diners[other].activity is not :eating(_)
+  }
+}
+
+// What the diner was reaching for has passed to them, from someone that their arrow pointed to.
+// Everything else is held just as it was.
+pub spec fn moves_one_utensil(before: [Diner], after: [Diner], seat: Size) -> Bool {
+  wanted = before.get(seat)?.next_utensil() else return false
+  after.size == before.size
+    and (any other in 0..before.size {
+      waits_for(before, seat, other) and before[other].held.has(wanted)
+    })
+    and every other, diner in before {
+      every utensil: Utensil {
+        after[other].held.has(utensil)
+          == if utensil == wanted { other == seat } else { diner.held.has(utensil) }
+      }
+    }
+}
+
+// Nothing else about anyone has changed, except that the counts toward a livelock start again.
+spec fn only_hands_and_courtesies_differ(before: [Diner], after: [Diner]) -> Bool {
+  after.size == before.size and every seat, diner in before {
+    seen = Sightings { rival_meals: diner.seen.rival_meals }
+    after[seat] == Diner { ..diner, held: after[seat].held, seen }
+  }
+}
+
 // Passes the utensil that a stubborn diner is waiting for from its holder to them, and returns
 // whether it did. Nothing is taken from someone who's eating, since a meal requires everything.
 pub fn Dinner.snatch(edit self, seat: Size) -> Bool {
+  claim result == can_snatch(old @diners, seat)
+  claim if result { moves_one_utensil(old @diners, @diners, seat) } else { self == old self }
+  claim if result { only_hands_and_courtesies_differ(old @diners, @diners) }
+  claim @ticks == old @ticks, @timing == old @timing
+
+  // Nobody's meal is disturbed.
+  claim every other, diner in old @diners {
+    if diner.is_eating() { @diners[other] == diner }
+  }
+
   other = stuck_on(@diners, @diners[seat]) else return false
   if @diners[other].is_eating() { return false }
 
