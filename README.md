@@ -17,6 +17,7 @@ It wants a UTF-8 terminal of 80 by 24 or more. That size has room to draw about 
 | `u` | Lay out forks, spoons and knives, and choose who needs each. |
 | `g` | Change how greedy they are. |
 | `a`, `x` | Add a diner beside them, or remove them. |
+| `s` | Have them snatch the utensil that they're waiting for. |
 | space, `.`, `+`, `-` | Pause, take one step, go faster or go slower. |
 | `p` | Switch between lockstep and a natural, uneven pace. |
 | `r` | Restart dinner at this table. |
@@ -26,6 +27,11 @@ It wants a UTF-8 terminal of 80 by 24 or more. That size has room to draw about 
 To begin, watch the first table freeze. Then press `m`, choose "backs off" and press Enter: one
 polite diner thaws the circle. Now press `m`, `e` and `r` to make everyone that polite and start
 again, and nobody eats at all.
+
+Another cure for deadlock is to take a resource away from its holder. Press `1`, let the table
+freeze, and press `s`: the selected diner snatches the utensil that they're waiting for, and its
+holder keeps everything else. Only "left first", "right first" and "by number" diners snatch, and
+never from someone who's eating, since a meal requires everything from its first bite to its last.
 
 Livelock and starvation both mean "for ever", which a running dinner can't show. So they go by rules
 of thumb, three retreats running and three meals for each rival, and are withdrawn if they end.
@@ -77,7 +83,8 @@ rivals are the others who need any of the same utensils.
 **Deadlock**
 - Each deadlock that's found is a circle of two or more diners, each reaching for something that
   they need and the next one holds, with manners that never let go. Every such circle is found.
-- Until the table is changed or restarted, that circle stays, and nobody in it eats.
+- Until the table is changed or restarted, or someone snatches, that circle stays, and nobody in it
+  eats.
 
 **Livelock**
 - Each livelock that's found is a circle of two or more hungry diners, each a rival of the next.
@@ -87,7 +94,7 @@ rivals are the others who need any of the same utensils.
   utensil that they want next, or when they back off from a stubborn diner who's in a deadlock, or
   is stuck behind a deadlock or a meal, however long the line. Any other retreat from a utensil
   that's taken adds one, and nothing else does.
-- A livelock is withdrawn as soon as someone comes, goes, or gets other manners or needs.
+- A livelock is withdrawn as soon as someone comes, goes, snatches, or gets other manners or needs.
 - It's always found if a circle of polite diners have each backed off three times running, and each
   is on record as giving way to the next.
 
@@ -96,6 +103,16 @@ rivals are the others who need any of the same utensils.
   livelock, and have had three meals for each rival counted against them.
 - A meal is counted against them just when a rival reaches its last bite during their present wait.
   The count starts again when they lose a rival, and no change to the table adds to it.
+
+**Snatching**
+- A diner snatches just when their manners never let go, and they wait for someone who isn't eating.
+- The utensil that they were reaching for passes to them, from the diner that they waited for. No
+  other utensil moves, no tick goes by, and no dice are rolled.
+- Nothing else about any diner changes, except that the counts toward a livelock start again. So
+  everyone keeps their manners, needs, meals, waits and count toward starvation, and carries on with
+  what they were doing.
+- A snatch ends the lesson or a replay's foretelling. An attempt that snatches nothing changes
+  nothing.
 
 **Lessons**
 - For as long as a lesson is open, dinner runs at that lesson's pace.
@@ -123,7 +140,7 @@ take it that each tick and each verdict is worked out without a panic.
 ## What's only tested
 
 The arrows, the verdicts and the chart are compared with simple models after every tick and every
-change of generated dinners, in which diners come, go, and get other manners and needs.
+change of generated dinners, in which diners come, go, snatch, and get other manners and needs.
 
 - That each circle is named just once.
 - That a livelock with a stubborn diner in it is found, and that a livelock stays announced whatever
@@ -136,7 +153,11 @@ change of generated dinners, in which diners come, go, and get other manners and
   all completed. That a replay has as many diners as the table is checked on every call.
 - That dinner stands still while the comparison is open, and is unchanged when it's closed.
 - That a replay's hint reads as foretold, and goes with just the keys that should end it.
- laid and cleared when someone comes or goes.
+- That `s` snatches while dinner is running or paused, but not in a dialog, and that the screen
+  follows at once.
+- That a livelock's notice, lingering or new, goes when a dancer backs off from a meal that has cut
+  in. This is tried on one table of each kind.
+- Which forks are laid and cleared when someone comes or goes.
 - That everyone in trouble is named whole in its notice or counted in "… and N more", and nobody
   else is. This is read back from generated banners of 80 to 160 columns.
 - The keys, and the rest of the drawing, including the diners' labels, both ends of each arrow, and
