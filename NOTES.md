@@ -21,8 +21,8 @@
 9. Everyone in a deadlock, a livelock or starvation is either named in its notice or counted in its
    "N more", and nobody else is.
 10. Courtesy is never blamed for a wait that a meal or a deadlock is causing, except in the gap
-    between that getting in a dancer's way and the dancer's next backing off. A livelock's notice can
-    linger or first appear in that gap, so long as it goes when that dancer next backs off.
+    between that getting in a dancer's way and the dancer's next backing off. A livelock's notice
+    can linger or first appear in that gap, so long as it goes when that dancer next backs off.
 11. Every figure in a row of the comparison is true of its ten dinners, by the same rules as the
     chart and the banner.
 12. A replay that's left alone is, tick for tick, the dinner that was counted. Its trouble first
@@ -54,8 +54,8 @@
   the next tick.
 - A snatch leaves the chart and the counts toward starvation as they are, but a livelock has to show
   itself again. It ends the lesson or a replay's hint, as a change to the table does.
-- A snatch can leave its holder with utensils out of their usual order. They then reach for the first
-  that they lack, so even diners who all go by number can deadlock.
+- A snatch can leave its holder with utensils out of their usual order. They then reach for the
+  first that they lack, so even diners who all go by number can deadlock.
 - When a diner loses a rival, because someone leaves or needs change, their starvation is counted
   afresh. A rival's meal counts toward it on reaching its last bite, even if it's then cut short.
 - A newcomer sits on the selected diner's right, and copies their manners and appetite. They share a
