@@ -63,7 +63,8 @@ hint gives the tick. A row with no trouble gives its first dinner, from the star
 ## What's proved
 
 These hold at any table, with any manners, and through any change made during dinner. A diner's
-rivals are the others who need any of the same utensils.
+rivals are the others who need any of the same utensils. A stubborn diner's manners are "left
+first", "right first" or "by number", and a polite one's are "backs off" or "rolls dice".
 
 **Utensils, meals and waits**
 - A utensil has at most one holder, and nobody holds one that they don't need.
@@ -81,22 +82,23 @@ rivals are the others who need any of the same utensils.
   something up or start to eat.
 
 **Deadlock**
-- Each deadlock that's found is a circle of two or more diners, each reaching for something that
-  they need and the next one holds, with manners that never let go. Every such circle is found.
+- Each deadlock that's found is a circle of two or more stubborn diners, each reaching for something
+  that they need and the next one holds. Every such circle is found.
 - Until the table is changed or restarted, or someone snatches, that circle stays, and nobody in it
   eats.
 
 **Livelock**
 - Each livelock that's found is a circle of two or more hungry diners, each a rival of the next.
-  None of them is in any deadlock, and at least one is willing to let go, and has backed off three
-  times running in this wait.
-- A tick starts that count again just when they stop being hungry, when someone eats with the
-  utensil that they want next, or when they back off from a stubborn diner who's in a deadlock, or
-  is stuck behind a deadlock or a meal, however long the line. Any other retreat from a utensil
-  that's taken adds one, and nothing else does.
+  None of them is in any deadlock. At least one isn't stubborn, and has said "after you" three times
+  running in this wait.
+- A polite diner's count starts again when they stop being hungry, or someone eats with the utensil
+  that they want next. It also does when they give way to a stubborn diner who's in a deadlock, or
+  is stuck behind a deadlock or a meal, however long the line.
+- Any other "after you" over a utensil that's taken adds one. Nothing else in a tick changes the
+  count.
 - A livelock is withdrawn as soon as someone comes, goes, snatches, or gets other manners or needs.
-- It's always found if a circle of polite diners have each backed off three times running, and each
-  is on record as giving way to the next.
+- A circle of polite diners is always found once each has a count of three, and is remembered as
+  giving way to the next. That this is remembered from one retreat to the next is only tested.
 
 **Starvation**
 - A diner is called starving just when they're hungry, have rivals, aren't named in a deadlock or a
@@ -105,37 +107,41 @@ rivals are the others who need any of the same utensils.
   The count starts again when they lose a rival, and no change to the table adds to it.
 
 **Snatching**
-- A diner snatches just when their manners never let go, and they wait for someone who isn't eating.
+- An attempt to snatch succeeds just when the diner is stubborn, and waits for someone who isn't
+  eating.
 - The utensil that they were reaching for passes to them, from the diner that they waited for. No
   other utensil moves, no tick goes by, and no dice are rolled.
 - Nothing else about any diner changes, except that the counts toward a livelock start again. So
   everyone keeps their manners, needs, meals, waits and count toward starvation, and carries on with
   what they were doing.
-- A snatch ends the lesson or a replay's foretelling. An attempt that snatches nothing changes
-  nothing.
+- A snatch ends the lesson or a replay's hint. An attempt that snatches nothing changes nothing.
 
 **Lessons**
 - For as long as a lesson is open, dinner runs at that lesson's pace.
 
 **The comparison and its replays**
-- A row has ten dinners. Each starts with nothing on anyone's record, at the table and the pace that
+- A row has ten dinners. Each starts with no meals or waits counted, at the table and the pace that
   the row was given, and with the row's manners.
 - A row has figures, and can be replayed, just when all ten have run for 1,000 ticks. Each figure is
-  then what its column says. A dinner counts toward a trouble just if the banner would have been
-  given that notice at one of its ticks.
+  then worked out as "Comparing manners" says. A dinner counts toward a trouble just if the banner
+  would have been given that notice at one of its ticks.
 - A replay is the first of the ten with the row's worst trouble, exactly as it stood ten ticks before
   that notice first appeared, or at tick 0 if there weren't ten. That includes its dice. With no
   trouble, it's the first dinner at tick 0.
-- For as long as a replay's trouble is foretold, dinner is on a course in which that trouble first
-  appears at just the tick foretold.
+- For as long as a replay keeps its hint, its trouble first appears at just the hint's tick.
 - Opening the comparison leaves dinner and its dice as they were.
 
-**Where the proofs stop.** Only a deadlock is proved to last. A livelock or starvation may end by
-itself just after it's announced. The banner is given a notice of deadlock, livelock or starvation
-just when one is found, and its names are laid out on three lines at most. Nothing else is proved
-about what's drawn, or which change a key makes. The utensil that a diner reaches for next is proved
-to be one that they need and lack, but which one their manners choose is only tested. The proofs
-take it that each tick and each verdict is worked out without a panic.
+**Where the proofs stop**
+- Only a deadlock is proved to last. A livelock or starvation may end by itself just after it's
+  announced.
+- That diners follow their manners is only tested. That includes which of the utensils that they
+  lack they reach for next, and that a polite diner really puts everything down after "after you".
+- Each change above is proved by itself. That a key makes the right change and no other, to the
+  selected diner or the highlighted row, is only tested.
+- The banner is proved to be given a notice just when its trouble is found, with the names on three
+  lines at most. The rest of the screen is only tested, including the arrows, the chart, the names,
+  the hints, and which column each figure is shown in.
+- The proofs assume that each tick, and each search for trouble, finishes without a panic.
 
 ## What's only tested
 
