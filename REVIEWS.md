@@ -32,3 +32,49 @@ start from a paused dinner.
    45 times and `c`. "right first" has Starvation 0/10, though its Fewest is 0 and its Longest wait
    997. With five diners it has 10/10. Three meals for each of 49 rivals take until tick 1,031. With
    100 diners at a natural pace, every row has 0/10, so the column can't tell fair from unfair.
+
+## 2027-01-08, a second review, at 93cfa66
+
+**One minor bug, of speed. No wrong answer or panic found.** The keys below start from a paused
+dinner, at 80 by 24.
+
+### The bug: comparing a large table takes minutes
+
+- **Input:** press `1`, `a` 295 times and `c`. Holding `a` down gets there, and NOTES.md says that
+  there's no limit on diners.
+- **Right answer:** the same eight rows, in seconds. A throwaway C++ model of just this round table
+  gave all 48 figures in under a second.
+- **What it did:** the last row came after 136 s, on an idle machine. It took 55 s for 200 diners,
+  and 12 s for 100. The figures were right, and keys were answered within 0.4 s meanwhile.
+
+### What I tried
+
+I wrote the models after reading the code, so they could share a mistake in its rules.
+
+- The natural pace and "rolls dice", which the first review's model lacked. At 71 random tables of
+  two to eight, about 8,100 moves, 568 rows of the comparison and 71 replays in the built program
+  agreed with a model that rolls the same dice. That was at 120 by 44, and included the timeline,
+  each diner's label and colour, and which utensils were highlighted.
+- In that model alone, 54,000 tables of 400 ticks each. No livelock's notice outlasted the gap that
+  rule 10 allows, and no whole table stayed hungry for over 40 ticks without a circle being named.
+- 30,000 random keys in bursts, in three sizes of window. Pasted text, capitals, control and
+  function keys, mouse reports and invalid UTF-8 changed nothing, at the table or in any dialog.
+- Four signals during a comparison, closing the terminal, and holding a key down at top speed.
+- Comparing five diners with 30 spoons, and 200 with a frozen pair who keep the only spoon.
+
+### For the owner to decide
+
+These keep to the rules as they're written. The three questions above are still open too.
+
+4. **Should a livelock's notice of one tick count in the comparison, and outrank starvation?** Press
+   `7`, `a`, `p` and `c`. "backs off" has Livelock 4/10 and Starvation 10/10. Its replay shows
+   LIVELOCK at tick 590 alone, and never again by tick 1,000, so a student can easily miss it.
+5. **Is a livelock that keeps coming back still "for a moment"?** Have six normal eaters back off in
+   lockstep, needing forks [1,6,4], [7,5,3], [6,1,2,5], [7,3,2,5], [3,4,5,6] and [2,4,3], and
+   restart. LIVELOCK is shown in 293 of the first 1,000 ticks, for up to 21 running, though each
+   diner has 9 to 27 meals.
+6. **Should the waiter feed a round table one diner at a time?** Press `1`, teach everyone "asks
+   waiter", and press `a` 15 times and `r`. No two of the twenty eat at once in 1,000 ticks, since
+   each is in line behind a neighbour. So the row has 199 meals, as it does for five diners or 300,
+   against 1,810 for "all or none". At a natural pace it's 1,294 against 1,482. A student could
+   blame the waiter for what lockstep causes.
