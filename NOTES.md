@@ -1,11 +1,5 @@
 # Notes
 
-## Open questions
-- Should `s` be able to take a utensil from someone who's eating with it? The ticket has the holder
-  carry on with what they were doing, but a meal can't go on without it, by rule 2. So for now `s`
-  does nothing there. The other way is to cut the meal short, and then a holder who takes all or
-  none would have to put down the rest too, though a snatch is to move just one utensil.
-
 ## Rules that must always hold
 1. A utensil has at most one holder.
 2. A meal counts only when the diner held everything required, from its first bite to its last.
@@ -32,6 +26,8 @@
 14. A snatch moves just one utensil, from the diner that the snatcher's arrow pointed to. Everyone's
     manners and needs stay the same.
 15. When `s` snatches nothing, dinner, the lesson and the hint are all unchanged.
+16. The comparison has its warning just when a complete row has Fewest 0 and no trouble, whichever
+    row is highlighted.
 
 ## Other rules
 
@@ -67,6 +63,8 @@
   and a utensil that nobody needs is cleared away.
 - There's no limit on diners or utensils. In a crowd, labels shrink to initials, the chart scrolls,
   and utensils and arrows that have no room are left out of the picture.
+- At 80 by 24, the chart's headings and the "↕ 234/238" beside them are whole and apart, up to 999
+  diners at least.
 - A notice of trouble wraps to three lines at most, under its first name, and never inside a name.
   If that isn't enough, it shows the names that fit and ends "… and N more", with "(K circles in
   all)" if there are several. The picture and the chart give up the room, and nothing else does.
@@ -76,6 +74,8 @@
   doesn't bring them back.
 - Opening a lesson replaces the table, and nothing is saved.
 - The comparison's rows are worked out from the top down, and afresh each time that it's opened.
+  Those of a round table of 300 take about 30 seconds or less, at either pace, and keys are answered
+  within a second meanwhile.
 - A replay is of the first dinner that has its row's worst trouble: deadlock, else livelock, else
   starvation. It's paused ten ticks before that notice, but never before tick 0. A row with no
   trouble gives its first dinner, at tick 0.
