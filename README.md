@@ -56,6 +56,11 @@ taught to everyone. The ten have different dice, which are the same for every ro
 A row shows "…" until it's complete. A lesson's rows take a fraction of a second, and those of 100
 diners about ten seconds.
 
+In a crowd, 1,000 ticks can be too few to show starvation, since it takes three meals for each
+rival. With lesson 7's spoon and "right first", it's announced in time for 48 diners but not for 49,
+and for 50 it comes at tick 1,031. So the comparison gives a warning whenever a complete row has
+Fewest 0, and 0/10 for all three troubles.
+
 Enter gives the table the highlighted row's manners, and replays the first dinner that had its worst
 trouble: deadlock, else livelock, else starvation. It's paused ten ticks before that notice, and the
 hint gives the tick. A row with no trouble gives its first dinner, from the start.
@@ -125,6 +130,8 @@ first", "right first" or "by number", and a polite one's are "backs off" or "rol
 - A row has figures, and can be replayed, just when all ten have run for 1,000 ticks. Each figure is
   then worked out as "Comparing manners" says. A dinner counts toward a trouble just if the banner
   would have been given that notice at one of its ticks.
+- The warning is called for just when a complete row has Fewest 0, and none of its dinners had any
+  trouble. That the dialog then shows it is only tested.
 - A replay is the first of the ten with the row's worst trouble, exactly as it stood ten ticks before
   that notice first appeared, or at tick 0 if there weren't ten. That includes its dice. With no
   trouble, it's the first dinner at tick 0.

@@ -158,6 +158,33 @@ pub fn Comparison.new(diners: [Diner], pace: Pace) -> Comparison {
 
 pub fn Comparison.is_complete(self) -> Bool { @rows.all(row => row.is_complete()) }
 
+// Returns whether a complete row looks free of trouble, though someone in it never ate.
+pub fn Comparison.may_hide_starvation(self) -> Bool {
+  claim result == any row in @rows { has_unnoticed_hunger(row.trials) }
+
+  @rows.any(row => row.may_hide_starvation())
+}
+
+fn Row.may_hide_starvation(self) -> Bool {
+  claim result == has_unnoticed_hunger(@trials)
+
+  figures = @figures() else return false
+  prove every trouble: Trouble {
+    (figures.troubled[Int(trouble)] == 0) == are_spared(@trials, trouble)
+  } by {
+    cases trouble
+  }
+
+  figures.fewest == 0 and figures.troubled is [0, 0, 0]
+}
+
+// The dinners are all over, the fewest meals that anyone had is 0, and no notice was ever given.
+spec fn has_unnoticed_hunger(trials: [Trial]) -> Bool {
+  (every trial in trials { trial.dinner.ticks == 1000 })
+    and is_fewest(0, trials)
+    and every trouble: Trouble { are_spared(trials, trouble) }
+}
+
 // Does a little more of the work, on the first dinner that isn't over.
 pub fn Comparison.advance(edit self) {
   claim @rows.size == old @rows.size

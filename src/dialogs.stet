@@ -107,7 +107,13 @@ fn compare_manners(edit app: App) {
       })
     })
 
-    ui.label(" Ten dinners of 1,000 ticks each. 0/10 doesn't prove that it can't happen.")
+    ui.column(() => {
+      ui.label(" Ten dinners of 1,000 ticks each. 0/10 doesn't prove that it can't happen.")
+      if compared.may_hide_starvation() {
+        ui.label(" Fewest 0 with no trouble? 1,000 ticks can be too few to show starvation.")
+      }
+    })
+
     key_row([("↑↓", "choose"), ("enter", "replay"), ("esc", "back to dinner")])
     if ui.is_pressed(:enter) { app.replay_choice() }
     close_on_escape(edit app)

@@ -127,6 +127,53 @@ test "a count above zero has its notice's colour, highlighted or not" {
   expect counts[0].style.color == badges[0].style.color
 }
 
+const warning = "Fewest 0 with no trouble? 1,000 ticks can be too few to show starvation."
+
+test "the warning comes with the first row that has Fewest 0 and no trouble, and stays" {
+  set_time_limit(120s)
+  var player = Player(" 7{"a".repeat(44)}c")
+  while player.reads_table()[8].ends_with("…") {
+    expect player.sees(warning) == (player.reads_table()[3] != "right first …")
+    player.watch_for(10ms)
+  }
+
+  expect player.reads_table()[3] == "right first 142 0 997 0/10 0/10 0/10"
+  for _ in 0..8 {
+    screen = player.frame.text()
+    lines = screen.lines()
+    expect lines[4].contains("╭ All the manners") and lines[19].starts_with(" ╰──")
+    expect lines[15].contains("Ten dinners of") and lines[16].contains(warning)
+    expect lines[18].contains("↑↓ choose  enter replay  esc back to dinner")
+    player.press(down)
+  }
+
+  // Four of lesson 1's rows have Fewest 0, but each has a deadlock or a livelock.
+  player.press(escape)
+  player.press("1")
+  player.compare()
+  expect player.sees("Ten dinners of") and not player.sees(warning)
+}
+
+test "with one diner fewer, starvation shows in time, and there's no warning" {
+  set_time_limit(120s)
+  player = comparing(" 7{"a".repeat(43)}")
+  expect player.reads_table()[3] == "right first 142 0 997 0/10 0/10 10/10"
+  expect player.reads_table()[8] == "asks waiter 199 4 235 0/10 0/10 0/10"
+  expect not player.sees(warning)
+}
+
+test "a row that's warned of is replayed from the start, and starves after tick 1,000" {
+  set_time_limit(120s)
+  var player = Player(" 7{"a".repeat(45)}c")
+  while player.reads_table()[3].ends_with("…") { player.watch_for(10ms) }
+  player.press("{down}{down}\r")
+  expect player.sees("tick 0 · lockstep · paused") and player.sees("Changes take effect at once.")
+  player.press(".".repeat(1030))
+  expect player.sees("tick 1030 ") and player.sees("DINING")
+  player.press(".")
+  expect player.sees("STARVATION")
+}
+
 test "the highlight starts on the first row, and moves up and down" {
   (keys, row) =
     each(("", "as it is"), (down.repeat(7), "asks waiter"), (down + down + up, "left first"))
