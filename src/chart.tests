@@ -109,3 +109,19 @@ test "a chart that has scrolled keeps each diner's numbers and timeline beside t
   draw_timeline(edit timeline, diners, moods, selected)
   expect timeline.text().contains("Guest{selected} {"■".repeat(selected + 1)}\n")
 }
+
+// Returns the first line inside the chart's border.
+fn Player.reads_headings(self) -> Text {
+  screen = @frame.text()
+  screen.lines()[3].split_text("│").get(1) else panic("the chart has a border")
+}
+
+test "a crowd's headings are whole" {
+  (newcomers, position) = each((233, "234/238"), (295, "296/300"))
+  headings = Player(" 1" + "a".repeat(newcomers)).reads_headings()
+  expect headings.words().list() == ["↕", position, "Meals", "Longest", "wait"]
+}
+
+test "a lesson's two columns share the room equally" {
+  expect Player(" 1").reads_headings() == "        Meals       Longest wait "
+}
