@@ -125,3 +125,26 @@ test "a crowd's headings are whole" {
 test "a lesson's two columns share the room equally" {
   expect Player(" 1").reads_headings() == "        Meals       Longest wait "
 }
+
+// Diners can leave, so a crowd of any size may have long names or short ones. At 80 by 24, the
+// chart has 33 columns.
+test "every heading is whole, apart and over its column, whoever is at the table" {
+  size = each(1, 9, 10, 99, 100, 999, 1000)
+  guest = Diner { name: "N".repeat(each(4..=11)), needs: [], meals: 1234, longest_wait: 56_789 }
+  (diners, moods) = (List.filled(size, guest), List.filled(size, Mood.thinking))
+  selected = each(0, size - 1)
+  position = if size > 1 { "↕ {selected + 1}/{size} " } else { "" }
+
+  var bars = Frame.new((each(33, 34, 50), 5))
+  var timeline = copy bars
+  draw_bars(edit bars, diners, moods, selected)
+  draw_timeline(edit timeline, diners, moods, selected)
+  expect bars.text().lines()[0].words().list().join(" ") == "{position}Meals Longest wait"
+  expect timeline.text().lines()[0].words().list().join(" ") == "{position}Lately"
+
+  // Without the arrow and the bars, each byte is a column.
+  lines =
+    bars.text().lines().map(line => line.char_list().map(letter => u8.of(Int(letter)) else ' '))
+  expect lines[0].find_bytes("Meals") == lines[1].find_bytes("1234 ")
+  expect lines[0].find_bytes(" Longest") == lines[1].find_bytes(" 56789")
+}
