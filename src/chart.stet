@@ -48,7 +48,6 @@ pub fn draw(edit frame: Frame, diners: [Diner], moods: [Mood], selected: Size) {
 fn draw_bars(edit frame: Frame, diners: [Diner], moods: [Mood], selected: Size) {
   seats = visible_seats(diners.size, selected, max(frame.rows - 1, 0))
   left = draw_names(edit frame, diners, moods, selected, seats)
-  width = (frame.columns - left) / 2
   meals = Series { title: "Meals", mood: :eating, values: diners.map(diner => diner.meals) }
   waits = Series {
     title: "Longest wait",
@@ -56,11 +55,14 @@ fn draw_bars(edit frame: Frame, diners: [Diner], moods: [Mood], selected: Size) 
     values: diners.map(diner => diner.longest_wait),
   }
 
-  meals.draw(edit frame, left, width - 1, seats)
-  waits.draw(edit frame, left + width, width, seats)
+  // Each has half of the room, but the meals give up what they can spare for the longer heading.
+  room = frame.columns - left
+  meals_width = min(room / 2, max(room - waits.title.size, meals.title.size + 1))
+  meals.draw(edit frame, left, meals_width - 1, seats)
+  waits.draw(edit frame, left + meals_width, room / 2, seats)
 }
 
-// Returns the column after the names.
+// Returns the column after the names, and after the position that's above them when they scroll.
 fn draw_names(
   edit frame: Frame,
   diners: [Diner],
@@ -69,8 +71,12 @@ fn draw_names(
   seats: (Size, Size),
 ) -> Int {
   (first, end) = seats
+  var width = diners.map(diner => diner.name.size).max() else 0
   if end - first < diners.size {
-    frame.put(0, 0, "↕ {selected + 1}/{diners.size}", Style { dim: true })
+    frame.put(0, 0, scroll_position(selected + 1, diners.size), Style { dim: true })
+
+    // There's room for the last position, so that the columns don't move with the selection.
+    width = max(width, scroll_position(diners.size, diners.size).char_count())
   }
 
   for seat in first..end {
@@ -78,8 +84,10 @@ fn draw_names(
     frame.put(0, seat - first + 1, diners[seat].name, style)
   }
 
-  (diners.map(diner => diner.name.size).max() else 0) + 1
+  width + 1
 }
+
+fn scroll_position(place: Int, count: Size) -> Text { "↕ {place}/{count}" }
 
 data Series { title: Text, mood: Mood, values: List<Int> }
 
