@@ -14,7 +14,7 @@ pub spec fn have_same_seats(a: [Size], b: [Size]) -> Bool {
   (every seat in a { b.has(seat) }) and (every seat in b { a.has(seat) })
 }
 
-// Returns each circle once, starting from its lowest seat.
+// Returns each circle once, starting from its lowest seat, and in the order of those seats.
 pub fn find(points_to: [Size?]) -> List<List<Size>> {
   claim every circle in result { is_circle(points_to, circle) }
   claim every circle: List<Size> {
@@ -24,79 +24,64 @@ pub fn find(points_to: [Size?]) -> List<List<Size>> {
   }
 
   var found = List<List<Size>>()
+  var is_visited = List.filled(points_to.size, false), path = List<Size>()
   for start in 0..points_to.size {
+    invariant is_visited.size == points_to.size
     invariant every circle in found { is_circle(points_to, circle) }
     invariant every circle: List<Size> {
-      every lowest in 0..start {
-        if is_lowest_of(points_to, circle, lowest) {
-          any listed in found { listed.has(lowest) }
+      every seat in circle {
+        if is_circle(points_to, circle) and (seat < start or is_visited[seat]) {
+          any listed in found { have_same_seats(listed, circle) }
         }
       }
     }
 
-    if circle_from(points_to, start) is some(circle) { found.push(circle) }
+    if points_to[start] is none { continue }
+    end = walk(points_to, start, edit is_visited, edit path) else continue
+
+    // If the walk ran into an earlier one, any circle that it leads to has been found already.
+    entry = path.find(end) else continue
+    closed = from_lowest(points_to, path[entry..])
+    proof meeting_circles_are_the_same(points_to, closed, end)
+    found.push(closed)
   }
 
-  prove every circle: List<Size> {
-    if is_circle(points_to, circle) {
-      any listed in found { have_same_seats(listed, circle) }
-    }
-  } by {
-    if circle.min() is some(lowest) {
-      prove is_lowest_of(points_to, circle, lowest)
-      if found.first_where(listed => listed.has(lowest)) is some(listed) {
-        stays_inside(points_to, listed, circle, lowest)
-        stays_inside(points_to, circle, listed, lowest)
-      }
-    }
-  }
-
+  found.sort_by(circle => circle[0])
   found
 }
 
-fn circle_from(points_to: [Size?], start: Size) -> List<Size>? {
-  claim if result is some(circle) { is_circle(points_to, circle) and circle[0] == start }
-  claim every circle: List<Size> {
-    if is_lowest_of(points_to, circle, start) { result is not none }
-  }
+// Visits the seats from `start` on, and leaves them in `path`. Returns the first that had been
+// visited before, or none at a dead end.
+fn walk(points_to: [Size?], start: Size, edit is_visited: [Bool], edit path: List<Size>) -> Size? {
+  require start < points_to.size, is_visited.size == points_to.size
+  claim is_path(points_to, path, start, result), visits(old is_visited, is_visited, path)
+  claim if result is some(end) { end < points_to.size and is_visited[end] }
+  claim stays_in_circles(points_to, path, result)
 
-  prove every circle: List<Size> {
-    if is_circle(points_to, circle) {
-      is_closed(points_to, circle) and never_merges(points_to, circle)
-    }
-  } by {
-    circle_is_closed(points_to, circle)
-    circle_never_merges(points_to, circle)
-  }
+  path.clear()
+  var next: Size? = start
+  while next is some(seat) and not is_visited[seat] {
+    invariant is_path(points_to, path, start, next), visits(old is_visited, is_visited, path)
+    invariant stays_in_circles(points_to, path, next)
 
-  var path = List<Size>(), seat = start
-  while seat >= start and not path.has(seat) {
-    invariant if path.last() is some(last) {
-      path[0] == start and points_to[last] == some(seat)
-    } else {
-      seat == start
-    }
-
-    invariant every i in 1..path.size { points_to[path[i - 1]] == some(path[i]) }
-    invariant path.all_distinct(each => each)
-    invariant path.is_empty() or seat != start
-    invariant every circle: List<Size> {
-      if is_lowest_of(points_to, circle, start) {
-        circle.has(seat) and not path.has(seat) and every passed in path { circle.has(passed) }
-      }
-    }
-
+    is_visited[seat] = true
     path.push(seat)
-    seat = try points_to[seat]
-    if seat == start { return path }
-    prove if path.find(seat) is some(at) {
-      at > 0 and points_to[path[at - 1]] == some(seat) and path[at - 1] != path[path.size - 1]
-    }
+    next = points_to[seat]
   }
 
-  none
+  next
+}
+
+fn from_lowest(points_to: [Size?], circle: [Size]) -> List<Size> {
+  proved require is_circle(points_to, circle)
+
+  claim is_circle(points_to, result), have_same_seats(result, circle)
+
+  lowest = circle.find_min_by(seat => seat) else panic("a circle is never empty")
+  circle[lowest..] + circle[..lowest]
 }
 
 expect find([]).is_empty() and find([1, 2, none]).is_empty()
 expect find([1, 2, 1]) == [[1, 2]]
 expect find([4, 3, 0, 1, 2, 0]) == [[0, 4, 2], [1, 3]]
+expect find([4, 2, 1, 4, 3]) == [[1, 2], [3, 4]]

@@ -1,9 +1,28 @@
-// Why the search misses no circle. A walk from a circle's lowest seat can't leave the circle, and
-// can't meet its own path before it's back at the start.
+// Why the search misses no circle. A walk can't leave a circle, so the first to enter one goes all
+// the way round, and meets its own path there.
 part of circles
 
-spec fn is_lowest_of(points_to: [Size?], circle: [Size], lowest: Size) -> Bool {
-  is_circle(points_to, circle) and circle.has(lowest) and every seat in circle { seat >= lowest }
+// The path leads from `start` to `next`, and has no seat twice.
+spec fn is_path(points_to: [Size?], path: [Size], start: Size, next: Size?) -> Bool {
+  last = path.last() else return next == some(start)
+  path[0] == start
+    and path.all_distinct(seat => seat)
+    and (every seat in path { seat < points_to.size })
+    and (every i in 1..path.size { points_to[path[i - 1]] == some(path[i]) })
+    and points_to[last] == next
+}
+
+spec fn visits(before: [Bool], after: [Bool], path: [Size]) -> Bool {
+  after.size == before.size
+    and every seat in 0..before.size { after[seat] == (before[seat] or path.has(seat)) }
+}
+
+spec fn stays_in_circles(points_to: [Size?], path: [Size], next: Size?) -> Bool {
+  every circle: List<Size> {
+    every seat in path {
+      if is_circle(points_to, circle) and circle.has(seat) { next is some(end) and circle.has(end) }
+    }
+  }
 }
 
 pub spec fn is_closed(points_to: [Size?], seats: [Size]) -> Bool {
@@ -12,26 +31,21 @@ pub spec fn is_closed(points_to: [Size?], seats: [Size]) -> Bool {
   }
 }
 
-spec fn never_merges(points_to: [Size?], seats: [Size]) -> Bool {
-  every a in seats {
-    every b in seats { a == b or points_to.get(a) != points_to.get(b) }
-  }
-}
-
 proof fn circle_is_closed(points_to: [Size?], circle: [Size]) {
   require is_circle(points_to, circle)
   claim is_closed(points_to, circle)
 }
 
-spec fn after(circle: [Size], i: Int) -> Int {
-  if i + 1 < circle.size { i + 1 } else { 0 }
-}
-
-proof fn circle_never_merges(points_to: [Size?], circle: [Size]) {
-  require is_circle(points_to, circle)
-  claim never_merges(points_to, circle)
-
-  prove every i in 0..circle.size { points_to[circle[i]] == some(circle[after(circle, i)]) }
+proof fn meeting_circles_are_the_same(points_to: [Size?], circle: [Size], shared: Size) {
+  require is_circle(points_to, circle), circle.has(shared)
+  claim every other: List<Size> {
+    if is_circle(points_to, other) and other.has(shared) { have_same_seats(circle, other) }
+  } by {
+    circle_is_closed(points_to, circle)
+    circle_is_closed(points_to, other)
+    stays_inside(points_to, circle, other, shared)
+    stays_inside(points_to, other, circle, shared)
+  }
 }
 
 // A circle that meets a closed set of seats, such as another circle, lies wholly inside it.
