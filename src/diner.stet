@@ -78,12 +78,17 @@ pub fn Diner.next_utensil(self) -> Utensil? {
   claim (result is none) == holds_everything(self)
   claim if result is some(utensil) { @needs.has(utensil) and not @held.has(utensil) }
 
-  missing = @needs.filter(utensil => not @held.has(utensil))
   match @manners {
-    :reversed => missing.last()
-    :ordered => missing.min_by(utensil => utensil.number)
-    :wait | :back_off | :random_back_off | :all_or_none | :waiter => missing.first()
+    :reversed => @needs.last_where(utensil => not @held.has(utensil))
+    :ordered => lowest_missing(@needs, @held)
+    :wait | :back_off | :random_back_off | :all_or_none | :waiter =>
+      @needs.first_where(utensil => not @held.has(utensil))
   }
+}
+
+fn lowest_missing(needs: [Utensil], held: [Utensil]) -> Utensil? {
+  lowest = try needs.min_by(utensil => (held.has(utensil), utensil.number))
+  if held.has(lowest) { none } else { lowest }
 }
 
 pub fn Diner.needs_any_of(self, utensils: [Utensil]) -> Bool {
