@@ -1,9 +1,10 @@
 // A dinner in progress. Only this module can change who holds what, or count a meal.
 import ./manners { Manners }
 import ./diner {
-  Appetite, Diner, are_rivals, has_single_holders, holder, holds_everything,
-  holds_only_what_they_may, is_served_before,
+  Appetite, Diner, are_rivals, has_single_holders, holds_everything, holds_only_what_they_may,
+  is_served_before,
 }
+import ./holders { Holders }
 import ./timing { Timing }
 import ./utensil { Utensil }
 import ./verdict {
@@ -128,8 +129,14 @@ fn Dinner.take_turns(edit self) {
   claim keeps_deadlocks(old @diners, @diners), @diners.size == old @diners.size
   claim every seat in 0..@diners.size { only_ends_wait((old @diners)[seat], @diners[seat]) }
 
+  var holders = Holders(@diners)
   for seat in @timing.turn_order(@diners.size) {
-    if @diners[seat].activity is :reaching { @reach(seat) }
+    invariant holders.covers(@diners)
+
+    if @diners[seat].activity is :reaching {
+      @reach(seat, holders)
+      holders.note(seat, @diners[seat].held)
+    }
   }
 }
 
@@ -155,6 +162,7 @@ fn Dinner.watch(edit self) {
   claim keeps_deadlocks(old @diners, @diners), only_sightings_differ(old @diners, @diners)
   claim counts_sightings(old @diners, @diners)
 
+  holders = Holders(@diners)
   for seat in 0..@diners.size {
     invariant only_sightings_differ(old @diners, @diners)
     invariant every later in seat..@diners.size { @diners[later] == (old @diners)[later] }
@@ -168,13 +176,14 @@ fn Dinner.watch(edit self) {
     }
 
     proof courtesies_ignore_sightings(old @diners, @diners)
-    @diners[seat].seen = verdict.watch(@diners, seat)
+    @diners[seat].seen = verdict.watch(@diners, holders, seat)
   }
 
   proof courtesies_ignore_sightings(old @diners, @diners)
 }
 
-fn Dinner.reach(edit self, seat: Size) {
+fn Dinner.reach(edit self, seat: Size, holders: Holders) {
+  proved require holders.covers(@diners)
   proved require seat < @diners.size and @diners[seat].activity is :reaching
 
   claim @diners.size == old @diners.size
@@ -193,14 +202,17 @@ fn Dinner.reach(edit self, seat: Size) {
   claim if has_arrow(old @diners, seat) { @diners[seat].held == old @diners[seat].held }
 
   match @diners[seat].manners {
-    :wait | :reversed | :ordered | :back_off | :random_back_off => @reach_for_next(seat)
-    :all_or_none | :waiter => if @may_take_all(seat) { @diners[seat].held = @diners[seat].needs }
+    :wait | :reversed | :ordered | :back_off | :random_back_off => @reach_for_next(seat, holders)
+    :all_or_none | :waiter => if @may_take_all(seat, holders) {
+      @diners[seat].held = @diners[seat].needs
+    }
   }
 
   @diners[seat].eat_if_ready(edit @timing)
 }
 
-fn Dinner.reach_for_next(edit self, seat: Size) {
+fn Dinner.reach_for_next(edit self, seat: Size, holders: Holders) {
+  proved require holders.covers(@diners)
   proved require @diners.get(seat) is some(diner) and diner.manners is not (:all_or_none | :waiter)
 
   claim if has_arrow(old @diners, seat) { @diners[seat].held == old @diners[seat].held }
@@ -209,16 +221,18 @@ fn Dinner.reach_for_next(edit self, seat: Size) {
   }
 
   utensil = @diners[seat].next_utensil() else return
-  if holder(@diners, utensil) is none {
+  if holders.find(@diners, utensil) is none {
     @diners[seat].held.push(utensil)
   } else if not @diners[seat].manners.is_stubborn {
     @diners[seat].activity = :yielding
   }
 }
 
-fn Dinner.may_take_all(self, seat: Size) -> Bool {
-  if @diners[seat].manners is :waiter and @is_kept_in_line(seat) { return false }
-  @diners[seat].needs.all(utensil => holder(@diners, utensil) is none)
+fn Dinner.may_take_all(self, seat: Size, holders: Holders) -> Bool {
+  proved require holders.covers(@diners)
+
+  @diners[seat].needs.all(utensil => holders.find(@diners, utensil) is none)
+    and not (@diners[seat].manners is :waiter and @is_kept_in_line(seat))
 }
 
 fn Dinner.is_kept_in_line(self, seat: Size) -> Bool {
@@ -365,7 +379,7 @@ pub fn Dinner.snatch(edit self, seat: Size) -> Bool {
     if diner.is_eating() { @diners[other] == diner }
   }
 
-  other = stuck_on(@diners, @diners[seat]) else return false
+  other = stuck_on(@diners, Holders(@diners), @diners[seat]) else return false
   if @diners[other].is_eating() { return false }
 
   utensil = @diners[seat].next_utensil() else panic("someone who's stuck wants a utensil")

@@ -1,3 +1,4 @@
+import ./diner { holder }
 import ./helpers { AnyTable, all_is_well, guest, in_lockstep, ring, run }
 import ./manners { Manners }
 import ./utensil { fork }

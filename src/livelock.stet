@@ -51,7 +51,8 @@ fn livelocks(diners: [Diner]) -> List<List<Size>> {
 
   claim has_every_polite_circle(diners, result)
 
-  points_to = List.filled_by(diners.size, seat => thwarted_by(diners, seat))
+  holders = Holders(diners)
+  points_to = List.filled_by(diners.size, seat => thwarted_by(diners, holders, seat))
   found = circles.find(points_to)
 
   prove every circle in found {
@@ -79,7 +80,9 @@ fn livelocks(diners: [Diner]) -> List<List<Size>> {
 
 // A stubborn diner can be a link in a livelock too, as when two polite ones keep passing the
 // utensil that they want back and forth.
-fn thwarted_by(diners: [Diner], seat: Size) -> Size? {
+fn thwarted_by(diners: [Diner], holders: Holders, seat: Size) -> Size? {
+  proved require holders.covers(diners)
+
   claim if is_sound(diners) and result is some(other) {
     diners[seat].is_hungry() and are_rivals(diners, seat, other)
   }
@@ -101,7 +104,7 @@ fn thwarted_by(diners: [Diner], seat: Size) -> Size? {
 
   diner = diners[seat]
   has_gone_on = diner.seen.courtesies >= patience
-  if stuck_on(diners, diner) is some(other) {
+  if stuck_on(diners, holders, diner) is some(other) {
     if has_gone_on or diners[other].manners.is_stubborn { return other }
   }
 

@@ -59,7 +59,9 @@ pub spec fn counts_courtesies(
 }
 
 // Returns the diner's sightings, with those of the tick that has just ended added.
-pub fn watch(diners: [Diner], seat: Size) -> Sightings {
+pub fn watch(diners: [Diner], holders: Holders, seat: Size) -> Sightings {
+  proved require holders.covers(diners)
+
   claim diners[seat].is_hungry() or result == Sightings {}
   claim if diners[seat].is_hungry() {
     result.rival_meals == diners[seat].seen.rival_meals + rivals_on_last_bite(diners, seat)
@@ -105,12 +107,12 @@ pub fn watch(diners: [Diner], seat: Size) -> Sightings {
   seen.rival_meals += diners.count(other => other.is_on_last_bite() and other.shares_with(diner))
 
   wanted = diner.next_utensil() else return seen
-  other = holder(diners, wanted) else return seen
+  other = holders.find(diners, wanted) else return seen
 
   // Courtesy isn't to blame if a meal or a deadlock is in the diner's way. One elsewhere says
   // nothing about it.
   if diners[other].is_eating()
-      or (diner.activity is :yielding and leads_to_meal_or_deadlock(diners, other)) {
+      or (diner.activity is :yielding and leads_to_meal_or_deadlock(diners, holders, other)) {
     seen.forget_courtesies()
   } else if diner.activity is :yielding {
     seen.courtesies += 1

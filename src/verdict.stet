@@ -2,7 +2,8 @@
 part sightings, livelock, starvation
 
 import ./circles { have_same_seats, is_circle }
-import ./diner { Diner, are_rivals, has_single_holders, holder, holds_only_what_they_may }
+import ./diner { Diner, are_rivals, has_single_holders, holds_only_what_they_may }
+import ./holders { Holders }
 import ./waiting {
   deadlocks, frozen_wait_for_frozen, has_every_deadlock, is_behind_meal_or_deadlock, is_deadlock,
   is_stuck_on, leads_to_meal_or_deadlock, stuck_on,

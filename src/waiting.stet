@@ -2,7 +2,8 @@
 part proofs/waiting
 
 import ./circles { have_same_seats }
-import ./diner { Diner, has_single_holders, holder, is_served_before }
+import ./diner { Diner, has_single_holders, is_served_before }
+import ./holders { Holders }
 
 // Returns the seats of those who are in this diner's way, which is where their arrows point.
 // Someone who's pausing isn't trying to get anything, so they wait for nobody.
@@ -100,18 +101,21 @@ pub fn deadlocks(diners: [Diner]) -> List<List<Size>> {
   // **No deadlock is missed.** Every Dinner has single holders.
   claim if has_single_holders(diners) { has_every_deadlock(diners, result) }
 
-  circles.find(diners.map(diner => stuck_on(diners, diner)))
+  holders = Holders(diners)
+  circles.find(diners.map(diner => stuck_on(diners, holders, diner)))
 }
 
 // Returns the seat of whoever a stubborn diner is waiting for.
-pub fn stuck_on(diners: [Diner], diner: Diner) -> Size? {
+pub fn stuck_on(diners: [Diner], holders: Holders, diner: Diner) -> Size? {
+  proved require holders.covers(diners)
+
   claim if result is some(seat) { seat < diners.size and is_stuck_on(diner, diners[seat]) }
   claim every seat, other in diners {
     if has_single_holders(diners) and is_stuck_on(diner, other) { result == some(seat) }
   }
 
   if diner.activity is not :reaching or not diner.manners.is_stubborn { return none }
-  holder(diners, try diner.next_utensil())
+  holders.find(diners, try diner.next_utensil())
 }
 
 // A list in code has a greatest length, and this has none.
@@ -143,7 +147,8 @@ pub spec fn is_behind_meal_or_deadlock(diners: [Diner], seat: Int) -> Bool {
 
 // Returns whether the stubborn waits from this seat lead to someone who's eating, or into a frozen
 // circle. If so, nobody's courtesy can make this diner put anything down.
-pub fn leads_to_meal_or_deadlock(diners: [Diner], seat: Size) -> Bool {
+pub fn leads_to_meal_or_deadlock(diners: [Diner], holders: Holders, seat: Size) -> Bool {
+  proved require holders.covers(diners)
   require seat < diners.size
   claim if has_single_holders(diners) { result == is_behind_meal_or_deadlock(diners, seat) }
   claim if has_single_holders(diners) and is_frozen(diners, seat) { result } by {
@@ -162,7 +167,7 @@ pub fn leads_to_meal_or_deadlock(diners: [Diner], seat: Size) -> Bool {
     }
 
     proof one_step_along(diners, end)
-    end = stuck_on(diners, diners[end]) else return diners[end].is_eating()
+    end = stuck_on(diners, holders, diners[end]) else return diners[end].is_eating()
     spec line.push(end)
   }
 
