@@ -162,7 +162,7 @@ fn Dinner.watch(edit self) {
   claim keeps_deadlocks(old @diners, @diners), only_sightings_differ(old @diners, @diners)
   claim counts_sightings(old @diners, @diners)
 
-  holders = Holders(@diners)
+  (holders, finishing) = (Holders(@diners), verdict.seats_on_last_bite(@diners))
   for seat in 0..@diners.size {
     invariant only_sightings_differ(old @diners, @diners)
     invariant every later in seat..@diners.size { @diners[later] == (old @diners)[later] }
@@ -176,7 +176,8 @@ fn Dinner.watch(edit self) {
     }
 
     proof courtesies_ignore_sightings(old @diners, @diners)
-    @diners[seat].seen = verdict.watch(@diners, holders, seat)
+    proof verdict.same_activities_same_bites(old @diners, @diners, finishing)
+    @diners[seat].seen = verdict.watch(@diners, holders, finishing, seat)
   }
 
   proof courtesies_ignore_sightings(old @diners, @diners)

@@ -32,6 +32,32 @@ pub spec fn rivals_on_last_bite(diners: [Diner], seat: Int) -> Int {
     .count(other => are_rivals(diners, seat, other) and diners[other].activity is :eating(1))
 }
 
+pub spec fn lists_last_bites(diners: [Diner], seats: [Int]) -> Bool {
+  seats == range_list(0, diners.size).filter(seat => diners[seat].activity is :eating(1))
+}
+
+pub proof fn same_activities_same_bites(a: [Diner], b: [Diner], seats: [Int]) {
+  require a.size == b.size, every seat in 0..a.size { a[seat].activity == b[seat].activity }
+  claim lists_last_bites(a, seats) == lists_last_bites(b, seats)
+
+  filter_same(
+    range_list(0, a.size),
+    seat => a[seat].activity is :eating(1),
+    seat => b[seat].activity is :eating(1),
+  )
+}
+
+pub fn seats_on_last_bite(diners: [Diner]) -> List<Int> {
+  claim lists_last_bites(diners, result)
+
+  var seats = List<Int>()
+  for seat, diner in diners {
+    if diner.is_on_last_bite() { seats.push(seat) }
+  }
+
+  seats
+}
+
 // Someone who's willing to let go earns a courtesy just when they say "after you" over a utensil
 // that's taken, unless its holder is behind a meal or a deadlock. Then they lose them all, as they
 // do when they stop being hungry or someone eats with that utensil.
@@ -59,8 +85,8 @@ pub spec fn counts_courtesies(
 }
 
 // Returns the diner's sightings, with those of the tick that has just ended added.
-pub fn watch(diners: [Diner], holders: Holders, seat: Size) -> Sightings {
-  proved require holders.covers(diners)
+pub fn watch(diners: [Diner], holders: Holders, finishing: [Int], seat: Size) -> Sightings {
+  proved require holders.covers(diners), lists_last_bites(diners, finishing)
 
   claim diners[seat].is_hungry() or result == Sightings {}
   claim if diners[seat].is_hungry() {
@@ -104,7 +130,7 @@ pub fn watch(diners: [Diner], holders: Holders, seat: Size) -> Sightings {
   if not diner.is_hungry() { return Sightings {} }
 
   var seen = diner.seen
-  seen.rival_meals += diners.count(other => other.is_on_last_bite() and other.shares_with(diner))
+  seen.rival_meals += finishing.count(other => diner.shares_with(diners[other]))
 
   wanted = diner.next_utensil() else return seen
   other = holders.find(diners, wanted) else return seen

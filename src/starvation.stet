@@ -13,18 +13,17 @@ fn is_passed_over(diners: [Diner], seat: Size) -> Bool {
   claim if is_sound(diners) { result == is_overdue(diners, seat) }
 
   diner = diners[seat]
-  if diner.seen.rival_meals == 0 { return false }
-  rivals = diners.count(other => other.shares_with(diner)) - 1
-  proof sharers_are_rivals_and_self(diners, seat, diners.size)
-  diner.seen.rival_meals >= patience * rivals
-}
+  if diner.seen.rival_meals < patience { return false }
 
-// Anyone who needs something shares it with themselves, which is why one is taken off above.
-proof fn sharers_are_rivals_and_self(diners: [Diner], seat: Size, end: Int) {
-  require seat < diners.size, 0 <= end <= diners.size
-  claim diners[..end].count(other => other.shares_with(diners[seat]))
-    == range_list(0, end).count(other => are_rivals(diners, seat, other))
-      + (if seat < end and not diners[seat].needs.is_empty() { 1 } else { 0 })
+  // In a crowd, the first few rivals are usually enough to settle it.
+  var rivals = 0
+  for other in 0..diners.size {
+    invariant rivals == range_list(0, other).count(earlier => are_rivals(diners, seat, earlier))
+    invariant diner.seen.rival_meals >= patience * rivals
 
-  if end > 0 { sharers_are_rivals_and_self(diners, seat, end - 1) }
+    if other != seat and diner.shares_with(diners[other]) { rivals += 1 }
+    if diner.seen.rival_meals < patience * rivals { return false }
+  }
+
+  true
 }
