@@ -12,8 +12,12 @@ pub const dinners_per_row = 10
 // A replay begins this many ticks before its trouble.
 const lead_in = 10
 
-// A tick may compare every need at the table with every other. This many such pairs take a
-// twentieth of a second at most, which is as long as a key should be kept waiting.
+// A key may be kept waiting this long. The screen is drawn again after each spell of work, so with
+// shorter ones a crowd would spend its time on that.
+const spell_of_work = 100ms
+
+// A tick may compare every need at the table with every other. This many such pairs take about a
+// twentieth of a second at most, which is often enough to look at the clock.
 const pairs_at_a_time = 30_000_000
 
 pub data Figures {
@@ -196,7 +200,10 @@ pub fn Comparison.advance(edit self) {
 
   edit row = @rows.first_where(row => not row.is_complete()) else return
   edit trial = row.trials.first_where(trial => not trial.is_over()) else return
-  trial.run(ticks_at_a_time(trial.dinner.diners))
+  end = Clock.monotonic() + spell_of_work
+  while not trial.is_over() and Clock.monotonic() < end {
+    trial.run(ticks_at_a_time(trial.dinner.diners))
+  }
 }
 
 fn ticks_at_a_time(diners: [Diner]) -> Int {

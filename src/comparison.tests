@@ -85,6 +85,14 @@ test "a larger table takes fewer ticks at a time, but always some" {
   expect [100, 1000, 10_000].map(size => ticks_at_a_time(ring(size, :wait))) == [334, 4, 1]
 }
 
+test "work stops for the keys once a tenth of a second has gone" {
+  var comparison = Comparison(ring(100, :wait), :lockstep)
+  start = Clock.monotonic()
+  for elapsed in [0ms, 1ms, 99ms, 100ms] { Clock.monotonic.answer_next(start + elapsed) }
+  comparison.advance()
+  expect comparison.rows[0].trials[0].dinner.ticks == 2 * 334
+}
+
 fn replay_by_hand(present: Dinner, manners: Manners?) -> Replay {
   for kind, trouble in [Trouble.deadlock, :livelock, :starvation] {
     for seed in 8..18 {

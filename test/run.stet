@@ -17,9 +17,9 @@ fn main() {
   student.press("\r")
   student.wait_for("The first DEADLOCK is at tick 3.")
 
-  // With 100 diners, "all or none" is seconds of work away when the first row is ready. So if Enter
-  // does nothing there, the keys were answered in the middle of that work.
-  student.press("6{"a".repeat(95)}pc")
+  // With 200 diners, "all or none" is a second of work away when the first row is ready. So if
+  // Enter does nothing there, the keys were answered in the middle of that work.
+  student.press("6{"a".repeat(195)}pc")
   student.wait_for("0/10      0/10")
   student.press("{down.repeat(6)}\r\x1bg ")
   student.wait_for("asks waiter · light eater")
