@@ -189,6 +189,13 @@ spec fn has_unnoticed_hunger(trials: [Trial]) -> Bool {
     and every trouble: Trouble { are_spared(trials, trouble) }
 }
 
+// Works until there's another row to show, or it's time to answer the keys.
+pub fn Comparison.work_for_a_spell(edit self) {
+  next = @rows.find_where(row => not row.is_complete()) else return
+  end = Clock.monotonic() + spell_of_work
+  while not @rows[next].is_complete() and Clock.monotonic() < end { @advance() }
+}
+
 // Does a little more of the work, on the first dinner that isn't over.
 pub fn Comparison.advance(edit self) {
   claim @rows.size == old @rows.size
@@ -200,10 +207,7 @@ pub fn Comparison.advance(edit self) {
 
   edit row = @rows.first_where(row => not row.is_complete()) else return
   edit trial = row.trials.first_where(trial => not trial.is_over()) else return
-  end = Clock.monotonic() + spell_of_work
-  while not trial.is_over() and Clock.monotonic() < end {
-    trial.run(ticks_at_a_time(trial.dinner.diners))
-  }
+  trial.run(ticks_at_a_time(trial.dinner.diners))
 }
 
 fn ticks_at_a_time(diners: [Diner]) -> Int {

@@ -89,7 +89,7 @@ test "work stops for the keys once a tenth of a second has gone" {
   var comparison = Comparison(ring(100, :wait), :lockstep)
   start = Clock.monotonic()
   for elapsed in [0ms, 1ms, 99ms, 100ms] { Clock.monotonic.answer_next(start + elapsed) }
-  comparison.advance()
+  comparison.work_for_a_spell()
   expect comparison.rows[0].trials[0].dinner.ticks == 2 * 334
 }
 

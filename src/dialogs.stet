@@ -97,7 +97,7 @@ fn compare_manners(edit app: App) {
     :comparison(compared) = edit app.dialog else return
 
     // The work is done a little at a time, so that keys are answered in between.
-    if not compared.is_complete() and ui.every("work", 1ms) { compared.advance() }
+    if not compared.is_complete() and ui.every("work", 1ms) { compared.work_for_a_spell() }
 
     ui.column(() => {
       column_headings()

@@ -211,6 +211,10 @@ test "the comparison leaves dinner and its dice alone, whatever is pressed meanw
 
 test "with 100 diners, keys are answered while the rows are still to come" {
   var player = Player(" 6{"a".repeat(95)}pc")
+
+  // In a test, work only takes time if the clock is told to say so.
+  start = Clock.monotonic()
+  for elapsed in [0ms, 0ms, 1s] { Clock.monotonic.answer_next(start + elapsed) }
   player.watch_for(10ms)
   expect player.reads_table()[1..].all(row => row.ends_with(" …"))
   player.press("{down}\r")
