@@ -237,6 +237,9 @@ fn Dinner.may_take_all(self, seat: Size, holders: Holders) -> Bool {
 }
 
 fn Dinner.is_kept_in_line(self, seat: Size) -> Bool {
+  // It's usually a neighbour who's ahead, which saves going round the table.
+  if seat > 0 and is_served_before(@diners, seat - 1, seat) { return true }
+  if seat + 1 < @diners.size and is_served_before(@diners, seat + 1, seat) { return true }
   for other in 0..@diners.size {
     if is_served_before(@diners, other, seat) { return true }
   }
