@@ -32,12 +32,16 @@ Another cure for deadlock is to take a resource away from its holder. Press `1`,
 freeze, and press `s`: the selected diner snatches the utensil that they're waiting for, and its
 holder keeps everything else. Only "left first", "right first" and "by number" diners snatch, and
 never from someone who's eating, since a meal requires everything from its first bite to its last.
+A snatch can leave someone holding utensils out of their usual order, so it may deadlock even diners
+who all go by number.
 
 Livelock and starvation both mean "for ever", which a running dinner can't show. So they go by rules
 of thumb, three retreats running and three meals for each rival, and are withdrawn if they end.
-Polite diners who crowd round the same utensils can be named for a moment, even where their dance
-would end by itself. If a meal or a deadlock gets in the way of a dance, the livelock's notice can
-linger, or even first appear, before that dancer next backs off. It goes when they do.
+Polite diners who crowd round the same utensils can be named in a livelock even where their dance
+ends by itself. Such a notice can last for many ticks and keep coming back. The chart's meals show
+whether the dance ends: if the dancers' meals keep growing, it does. If a meal or a deadlock gets in
+the way of a dance, the livelock's notice can linger, or even first appear, before that dancer next
+backs off. It goes when they do.
 
 ## Comparing manners
 
@@ -53,13 +57,24 @@ taught to everyone. The ten have different dice, which are the same for every ro
 | Deadlock, Livelock, Starvation | How many of the dinners had that notice, even for a moment. |
 
 0/10 doesn't prove that it can't happen. Dinner stands still until Esc or `q` closes the comparison.
-A row shows "…" until it's complete. A lesson's rows take a fraction of a second, and those of 100
-diners about ten seconds.
+A row shows "…" until it's complete. A lesson's rows take a fraction of a second. These are times
+for all eight rows at larger tables, and a slower machine may take two or three times as long.
+
+| Table | Diners | In lockstep | At a natural pace |
+|-|-|-|-|
+| Lesson 1's, with only forks | 100 | 0.5 s | 0.7 s |
+| | 300 | 2 s | 3 s |
+| Lesson 7's, with a shared spoon | 100 | 1.3 s | 1.3 s |
+| | 300 | 5 s | 5 s |
 
 In a crowd, 1,000 ticks can be too few to show starvation, since it takes three meals for each
 rival. With lesson 7's spoon and "right first", it's announced in time for 48 diners but not for 49,
 and for 50 it comes at tick 1,031. So the comparison gives a warning whenever a complete row has
 Fewest 0, and 0/10 for all three troubles.
+
+The waiter is first come, first served. In lockstep that feeds a round table one diner at a time,
+however large it is, since each is in line behind a neighbour. So press `p`, and compare at a
+natural pace too.
 
 Enter gives the table the highlighted row's manners, and replays the first dinner that had its worst
 trouble: deadlock, else livelock, else starvation. It's paused ten ticks before that notice, and the
@@ -155,7 +170,7 @@ first", "right first" or "by number", and a polite one's are "backs off" or "rol
 The arrows, the verdicts and the chart are compared with simple models after every tick and every
 change of generated dinners, in which diners come, go, snatch, and get other manners and needs.
 
-- That each circle is named just once.
+- That each circle is named just once, starting from its earliest seat.
 - That a livelock with a stubborn diner in it is found, and that a livelock stays announced whatever
   goes on out of its way. Both are tried on a few chosen livelocks, beside generated tables.
 - That the count toward starvation survives a change that takes no rival away.
@@ -164,6 +179,8 @@ change of generated dinners, in which diners come, go, snatch, and get other man
 - That a lesson's title and hint go as soon as its table or its pace is changed.
 - That the comparison's eight rows are given the present table, which dice they get, and that they're
   all completed. That a replay has as many diners as the table is checked on every call.
+- That the comparison of 300 diners takes 30 seconds at most, and that keys are answered within a
+  second meanwhile. The scripts in slow/ time this, and are run by hand.
 - That dinner stands still while the comparison is open, and is unchanged when it's closed.
 - That a replay's hint reads as foretold, and goes with just the keys that should end it.
 - That `s` snatches while dinner is running or paused, but not in a dialog, and that the screen

@@ -1,6 +1,7 @@
 import ./diner { holder }
 import ./helpers { AnyTable, all_is_well, guest, in_lockstep, ring, run }
 import ./manners { Manners }
+import ./timing { Pace }
 import ./utensil { fork }
 import ./waiting
 
@@ -60,6 +61,17 @@ test "all or none lets a later diner jump the line, and the waiter doesn't" {
   run(edit dinner, 3)
   expect dinner.diners.map(diner => diner.is_eating()) == [true, false, jumps, true]
   expect dinner.diners[1].held.is_empty()
+}
+
+test "the waiter feeds a round table one diner at a time, but only in lockstep" {
+  pace = each(Pace.all)
+  var dinner = Dinner(ring(20, :waiter), Timing(pace, seed: 1)), most_at_once = 0
+  for _ in 0..1000 {
+    dinner.tick()
+    most_at_once = max(most_at_once, dinner.diners.count(diner => diner.is_eating()))
+  }
+
+  expect if pace is :lockstep { most_at_once == 1 } else { most_at_once > 1 }
 }
 
 test "at a natural pace, either diner may win a tie" {

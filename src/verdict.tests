@@ -327,6 +327,24 @@ test "a livelock may first appear after a meal has cut in, and goes when that da
   expect dinner.diners[0].activity is :yielding and Verdict(dinner.diners) == all_is_well
 }
 
+test "a dance that ends by itself can be announced for many ticks, again and again" {
+  needs: List<List<Int>> = [
+    [1, 6, 4],
+    [7, 5, 3],
+    [6, 1, 2, 5],
+    [7, 3, 2, 5],
+    [3, 4, 5, 6],
+    [2, 4, 3],
+  ]
+  var dinner = in_lockstep(needs.map(forks => guest(forks, :back_off))), announced = 0
+  for _ in 0..1000 {
+    dinner.tick()
+    if Verdict(dinner.diners).has(:livelock) { announced += 1 }
+  }
+
+  expect announced == 293 and dinner.diners.map(diner => diner.meals) == [27, 25, 9, 26, 26, 10]
+}
+
 // This is what the help page says that starvation means.
 test "a starving diner has waited through three meals for each of their present rivals" (
   evening: AnyEvening,
