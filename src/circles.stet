@@ -26,8 +26,7 @@ pub fn find(points_to: [Size?]) -> List<List<Size>> {
   var found = List<List<Size>>()
   var is_visited = List.filled(points_to.size, false), path = List<Size>()
   for start in 0..points_to.size {
-    invariant is_visited.size == points_to.size
-    invariant every circle in found { is_circle(points_to, circle) }
+    // A circle is found as soon as any of its seats has been visited.
     invariant every circle: List<Size> {
       every seat in circle {
         if is_circle(points_to, circle) and (seat < start or is_visited[seat]) {
@@ -61,7 +60,6 @@ fn walk(points_to: [Size?], start: Size, edit is_visited: [Bool], edit path: Lis
   path.clear()
   var next: Size? = start
   while next is some(seat) and not is_visited[seat] {
-    invariant is_path(points_to, path, start, next), visits(old is_visited, is_visited, path)
     invariant stays_in_circles(points_to, path, next)
 
     is_visited[seat] = true

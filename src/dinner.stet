@@ -164,6 +164,7 @@ fn Dinner.watch(edit self) {
 
   (holders, finishing) = (Holders(@diners), verdict.seats_on_last_bite(@diners))
   for seat in 0..@diners.size {
+    // Nothing else changes, so `holders` and `finishing` stay true.
     invariant only_sightings_differ(old @diners, @diners)
     invariant every later in seat..@diners.size { @diners[later] == (old @diners)[later] }
     invariant every done in 0..seat {

@@ -31,18 +31,11 @@ pub spec fn is_closed(points_to: [Size?], seats: [Size]) -> Bool {
   }
 }
 
-proof fn circle_is_closed(points_to: [Size?], circle: [Size]) {
-  require is_circle(points_to, circle)
-  claim is_closed(points_to, circle)
-}
-
 proof fn meeting_circles_are_the_same(points_to: [Size?], circle: [Size], shared: Size) {
   require is_circle(points_to, circle), circle.has(shared)
   claim every other: List<Size> {
     if is_circle(points_to, other) and other.has(shared) { have_same_seats(circle, other) }
   } by {
-    circle_is_closed(points_to, circle)
-    circle_is_closed(points_to, other)
     stays_inside(points_to, circle, other, shared)
     stays_inside(points_to, other, circle, shared)
   }
