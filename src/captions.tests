@@ -1,20 +1,20 @@
 import random
 import ./dinner { Dinner }
 import ./helpers { guest, in_lockstep, ring, run }
-import ./player { Player, down, escape }
+import ./player { Player, down, escape, lesson_at }
 import ./seating
 import ./utensil { fork }
 
 test "each kind of trouble is announced by its own name, and no other" {
   circle = "Arendt → Bacon → Cicero → Diotima → Erasmus → Arendt"
   (lesson, expected) = each(
-    ("1", "DEADLOCK  {circle}"),
-    ("2", "LIVELOCK  {circle}"),
-    ("3", "STARVATION  Erasmus"),
-    ("6", "DINING  1 eating"),
+    (1, "DEADLOCK  {circle}"),
+    (2, "LIVELOCK  {circle}"),
+    (3, "STARVATION  Erasmus"),
+    (6, "DINING  1 eating"),
   )
 
-  player = Player(lesson + ".".repeat(80))
+  player = lesson_at(lesson, 80)
   expect player.sees(expected)
   expect ["DEADLOCK", "LIVELOCK", "STARVATION", "DINING"].count(word => player.sees(word)) == 1
 }
@@ -52,7 +52,7 @@ test "the banner names every frozen circle" {
 
 test "the livelock banner goes at once if someone comes, goes, or gets other manners or needs" {
   // The dance has four steps, and the change may come at any of them.
-  var player = Player("2" + ".".repeat(each(20..24)) + down.repeat(each(0, 4)))
+  var player = lesson_at(2, each(20..24), down.repeat(each(0, 4)))
   expect player.sees("LIVELOCK")
   player.press(each("a", "x", "m{down}\r", "m{down}e", "u ", "uk"))
   player.press(escape)
@@ -60,16 +60,16 @@ test "the livelock banner goes at once if someone comes, goes, or gets other man
 }
 
 test "the livelock banner stays through a change that leaves manners and needs as they were" {
-  var player = Player("2" + ".".repeat(20))
+  var player = lesson_at(2, 20)
   player.press(each("g", "p", "m\r", "me"))
   expect player.sees("LIVELOCK  Arendt → Bacon → Cicero → Diotima → Erasmus → Arendt")
 }
 
 test "a livelock that a change didn't cure is announced again after three more retreats" {
   // Everyone is about to try again, and Arendt's new knife comes after both forks.
-  var player = Player("2" + ".".repeat(22) + "uk")
+  var player = lesson_at(2, 22, "uk")
   player.press(escape)
-  player.press(".".repeat(9))
+  player.step(9)
   expect not player.sees("LIVELOCK")
   player.press(".")
   expect player.sees("LIVELOCK  Arendt → Bacon → Cicero → Diotima → Erasmus → Arendt")

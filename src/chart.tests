@@ -1,10 +1,10 @@
 import ./evening { AnyEvening }
 import ./helpers { AnyTable }
 import ./onlooker { Onlooker }
-import ./player { Player, down, escape, up }
+import ./player { Player, down, escape, lesson_at, up }
 
 test "the chart shows who goes without" {
-  player = Player("3" + ".".repeat(80))
+  player = lesson_at(3, 80)
   expect player.sees("Meals") and player.sees("Longest wait")
   expect player.sees("Cicero   6 ███") and player.sees("Erasmus  0     ") and player.sees("77 ███")
 }
@@ -67,7 +67,7 @@ test "the chart agrees with an onlooker, however the table changes" (evening: An
 
 test "a longest wait survives a change of company, manners or needs" {
   // Erasmus has waited for 77 ticks, and is selected.
-  var player = Player("3" + ".".repeat(80) + up)
+  var player = lesson_at(3, 80, up)
   player.press(each("a", "{down}a", "{down.repeat(2)}x", "m{down}\r", "m{down}e", "uk", "g"))
   player.press(escape)
   expect player.sees("Your own table")
@@ -77,19 +77,20 @@ test "a longest wait survives a change of company, manners or needs" {
 
 test "a newcomer inherits no wait, from their neighbour or from a namesake who left" {
   (keys, newcomer) = each(("a", "Foot"), ("xa", "Erasmus"))
-  player = Player("3" + ".".repeat(80) + up + keys)
+  player = lesson_at(3, 80, up + keys)
   expect numbers_beside(player.frame.text(), newcomer) == [0, 0]
 }
 
 test "a lesson in manners doesn't split a wait in two" {
   // Arendt waits for 10 ticks, and then for 10 more behind the rest of the circle.
-  player = Player(".".repeat(13) + "m{down.repeat(5)}\r" + ".".repeat(10))
+  var player = lesson_at(1, 13, "m{down.repeat(5)}\r")
+  player.step(10)
   expect numbers_beside(player.frame.text(), "Arendt") == [0, 20]
 }
 
 test "the timeline is flat in a deadlock, and busy in a livelock" {
-  (lesson, line) = each(("1", "···──────────"), ("2", "···─~~~─~~~─~"), ("3", "···■■■■■■■■■·"))
-  expect Player(lesson + ".".repeat(13)).sees("Arendt  {line} ")
+  (lesson, line) = each((1, "···──────────"), (2, "···─~~~─~~~─~"), (3, "···■■■■■■■■■·"))
+  expect lesson_at(lesson, 13).sees("Arendt  {line} ")
 }
 
 test "a chart that has scrolled keeps each diner's numbers and timeline beside their name" {

@@ -1,4 +1,4 @@
-import ./player { Player, comparing, down, escape, right, up }
+import ./player { Player, comparing, down, escape, lesson_at, right, up, usual_hint }
 
 test "the menu explains all the manners, and Escape changes nothing" {
   var player = Player("...m{down}")
@@ -13,17 +13,17 @@ test "the menu explains all the manners, and Escape changes nothing" {
 test "teaching one diner to back off thaws the circle" {
   var player = Player("...{down}m{down.repeat(3)}\r")
   expect not player.sees("DEADLOCK")
-  player.press(".".repeat(60))
+  player.step(60)
   diners = player.app.dinner.diners
   expect diners.map(diner => diner.manners) == [:wait, :back_off, :wait, :wait, :wait]
   expect diners.all(diner => diner.meals > 0)
 }
 
 test "teaching everyone to ask the waiter feeds the starving" {
-  var player = Player("3" + ".".repeat(80) + "m{down}e")
+  var player = lesson_at(3, 80, "m{down}e")
   expect player.sees("STARVATION")
-  player.press(".".repeat(20))
-  expect player.sees("DINING") and player.app.dinner.diners[4].meals == 2
+  player.step(20)
+  expect player.sees("DINING") and player.meals()[4] == 2
 }
 
 test "a lesson's hint goes once the table has been changed" {
@@ -52,8 +52,8 @@ test "a utensil can be for everyone, and one that's for nobody is cleared away" 
 test "a fork of one's own thaws the circle" {
   var player = Player("...u f")
   player.press(escape)
-  player.press(".".repeat(60))
-  expect player.sees("needs Ψ2 Ψ6") and player.app.dinner.diners.all(diner => diner.meals > 0)
+  player.step(60)
+  expect player.sees("needs Ψ2 Ψ6") and player.meals().all(meals => meals > 0)
 }
 
 test "the help fits a small window, and leads to the lessons" {
@@ -65,8 +65,9 @@ test "the help fits a small window, and leads to the lessons" {
 }
 
 test "the help's cure for a livelock works" {
-  player = Player("2" + ".".repeat(20) + "m{down}\r" + ".".repeat(60))
-  expect not player.sees("LIVELOCK") and player.app.dinner.diners.any(diner => diner.meals > 0)
+  var player = lesson_at(2, 20, "m{down}\r")
+  player.step(60)
+  expect not player.sees("LIVELOCK") and player.meals().any(meals => meals > 0)
 }
 
 test "lesson 1's comparison is the same at any tick" {
@@ -116,8 +117,8 @@ test "only the first row keeps each diner's own manners" {
 }
 
 test "a count above zero has its notice's colour, highlighted or not" {
-  (lesson, title) = each(("1", "DEADLOCK"), ("2", "LIVELOCK"), ("3", "STARVATION"))
-  var player = Player(" {lesson}" + ".".repeat(50))
+  (lesson, title) = each((1, "DEADLOCK"), (2, "LIVELOCK"), (3, "STARVATION"))
+  var player = lesson_at(lesson, 50)
   badges = player.frame.runs().flat_map(line => line).filter(run => run.text.contains(title))
   player.compare()
   player.press(each("", down))
@@ -166,9 +167,9 @@ test "a row that's warned of is replayed from the start, and starves after tick 
   set_time_limit(120s)
   var player = Player(" 7{"a".repeat(45)}c")
   while player.reads_table()[3].ends_with("…") { player.watch_for(10ms) }
-  player.press("{down}{down}\r")
-  expect player.sees("tick 0 · lockstep · paused") and player.sees("Changes take effect at once.")
-  player.press(".".repeat(1030))
+  player.choose_row(2)
+  expect player.sees("tick 0 · lockstep · paused") and player.sees(usual_hint)
+  player.step(1030)
   expect player.sees("tick 1030 ") and player.sees("DINING")
   player.press(".")
   expect player.sees("STARVATION")
@@ -201,12 +202,12 @@ test "dinner stands still for the comparison, and then goes on, paused or runnin
 test "the comparison leaves dinner and its dice alone, whatever is pressed meanwhile" {
   var player = comparing(" 8" + ".".repeat(100))
   player.press(each("a2", "mugx .+-=pr?c{right}{down}") + escape)
-  expect player.frame.text() == Player(" 8" + ".".repeat(100)).frame.text()
-  player.press(".".repeat(291))
+  expect player.frame.text() == lesson_at(8, 100).frame.text()
+  player.step(291)
   expect player.sees("DINING")
   player.press(".")
   expect player.sees("tick 392 ") and player.sees("DEADLOCK")
-  expect player.app.dinner.diners.map(diner => diner.meals) == [22, 20, 24]
+  expect player.meals() == [22, 20, 24]
 }
 
 test "with 100 diners, keys are answered while the rows are still to come" {
@@ -217,7 +218,7 @@ test "with 100 diners, keys are answered while the rows are still to come" {
   for elapsed in [0ms, 0ms, 1s] { Clock.monotonic.answer_next(start + elapsed) }
   player.watch_for(10ms)
   expect player.reads_table()[1..].all(row => row.ends_with(" …"))
-  player.press("{down}\r")
+  player.choose_row(1)
   expect player.sees("Fewest") and ui.highlighted_text(player.frame).contains("left first")
   player.press(escape)
   expect not player.sees("Fewest") and player.sees("asks waiter · greedy eater")
@@ -226,13 +227,13 @@ test "with 100 diners, keys are answered while the rows are still to come" {
 test "a row can be chosen as soon as it's complete, and no sooner" {
   var player = Player(" 1c")
   while player.reads_table()[1].ends_with("…") {
-    player.press("\r")
+    player.choose_row(0)
     expect player.sees("Fewest")
     player.watch_for(10ms)
   }
 
   expect player.reads_table()[2] == "left first …"
-  player.press("\r")
+  player.choose_row(0)
   expect player.sees("The first DEADLOCK is at tick 3.") and not player.sees("Fewest")
 }
 

@@ -23,6 +23,8 @@ pub fn run(edit dinner: Dinner, ticks: Size) {
   for _ in 0..ticks { dinner.tick() }
 }
 
+pub fn meals(dinner: Dinner) -> List<Int> { dinner.diners.map(diner => diner.meals) }
+
 // There are few forks, so that the diners compete for them.
 pub type ForkNumber = Int where 1 <= it <= 6
 

@@ -1,7 +1,7 @@
 import ./diner { Appetite, Diner }
 import ./dinner { Dinner }
 import ./evening { AnyEvening }
-import ./helpers { AnyTable, ForkNumber, all_is_well, guest, in_lockstep, ring, run }
+import ./helpers { AnyTable, ForkNumber, all_is_well, guest, in_lockstep, meals, ring, run }
 import ./manners { Manners }
 import ./onlooker { Onlooker, rivals_of }
 import ./player { Player }
@@ -146,7 +146,7 @@ test "backing off from the second in a line behind a meal is never shown as a li
     expect not player.sees("LIVELOCK")
   }
 
-  expect player.app.dinner.diners[..2].map(diner => diner.meals) == [5, 5]
+  expect player.meals()[..2] == [5, 5]
   expect player.sees("tick 100 ") and player.sees("STARVATION  Cicero\n")
 }
 
@@ -175,7 +175,7 @@ test "a diner starves once their two rivals have finished six meals" {
     expect Verdict(dinner.diners) == Verdict { ..all_is_well, starving: expected }
   }
 
-  expect dinner.diners.map(diner => diner.meals) == [9, 8, 0]
+  expect meals(dinner) == [9, 8, 0]
 }
 
 test "nothing goes wrong if everyone asks the waiter" (drawn: AnyTable) {
@@ -342,7 +342,7 @@ test "a dance that ends by itself can be announced for many ticks, again and aga
     if Verdict(dinner.diners).has(:livelock) { announced += 1 }
   }
 
-  expect announced == 293 and dinner.diners.map(diner => diner.meals) == [27, 25, 9, 26, 26, 10]
+  expect announced == 293 and meals(dinner) == [27, 25, 9, 26, 26, 10]
 }
 
 // This is what the help page says that starvation means.
@@ -377,7 +377,7 @@ test "someone whose only rival goes isn't starving" {
 test "the last in a fair line doesn't starve because those who have eaten go" {
   var dinner = in_lockstep(List.filled(5, guest([1], :waiter)))
   run(edit dinner, 19)
-  expect dinner.diners.map(diner => diner.meals) == [1, 1, 1, 0, 0]
+  expect meals(dinner) == [1, 1, 1, 0, 0]
   for _ in 0..3 { dinner.dismiss(0) }
   expect Verdict(dinner.diners) == all_is_well
 }

@@ -1,7 +1,7 @@
 import ./diner { Appetite }
 import ./dinner { Dinner }
 import ./manners { Manners }
-import ./player { Player, comparing, down, escape, up }
+import ./player { Player, comparing, down, escape, lesson_at, up, usual_hint }
 import ./timing { Pace }
 import ./utensil { Utensil }
 import ./waiting
@@ -90,7 +90,7 @@ test "the README's first experiment" {
 test "changing the pace ends the lesson, until it's opened again" {
   var player = Player(" 8pr......")
   expect player.sees("Your own table") and player.sees("tick 6 · lockstep")
-  expect player.sees("Changes take effect at once.") and not player.sees("All seems well")
+  expect player.sees(usual_hint) and not player.sees("All seems well")
   expect player.sees("DEADLOCK  Arendt → Bacon → Cicero → Arendt")
 
   var switched_back = copy player
@@ -124,18 +124,6 @@ test "no key leaves a lesson's title or hint over a dinner that isn't the lesson
       }
     }
   }
-}
-
-const usual_hint = "Changes take effect at once. Press r to see this table from the start."
-
-fn Player.choose_row(edit self, index: Size) { @press("{down.repeat(index)}\r") }
-
-fn Player.meals(self) -> List<Int> { @app.dinner.diners.map(diner => diner.meals) }
-
-// Returns the tick at which the banner stops saying that all is well.
-fn Player.step_to_trouble(edit self) -> Int {
-  while @sees("DINING") and @app.dinner.ticks < 1000 { @press(".") }
-  @app.dinner.ticks
 }
 
 test "a replay gives the table its row's manners, and never starts before tick 0" {
@@ -181,7 +169,7 @@ test "the replay of a row with no trouble is its first dinner, from the start" {
   expect player.sees("tick 0 · lockstep · paused") and player.sees(usual_hint)
   manners = player.app.dinner.diners.map(diner => diner.manners)
   expect manners == [:back_off, :wait, :wait, :wait, :wait]
-  player.press(".".repeat(1000))
+  player.step(1000)
   expect player.meals() == [70, 70, 71, 71, 72]
 }
 
@@ -197,7 +185,7 @@ test "a replay looks as if it had been stepped to, and keeps the selected diner 
   var player = comparing("8r+{down}")
   player.choose_row(0)
   player.watch_for(1s)
-  (replayed, stepped) = (player.frame.text(), Player("8{down}" + ".".repeat(382)).frame.text())
+  (replayed, stepped) = (player.frame.text(), lesson_at(8, 382, down).frame.text())
   expect player.sees("tick 382 · natural · paused")
     and replayed.lines()[2..] == stepped.lines()[2..]
   player.press(" ")
@@ -235,14 +223,9 @@ test "a replay's hint outlasts its tick, but not the replay of a row with no tro
 
 const all_five = "DEADLOCK  Arendt → Bacon → Cicero → Diotima → Erasmus → Arendt"
 
-// Opens a lesson, paused, and steps to this tick.
-fn lesson_at(digit: Int, tick: Size) -> Player { Player(" {digit}" + ".".repeat(tick)) }
-
 fn Player.holdings(self) -> List<Text> {
   @app.dinner.diners.map(diner => diner.held.map(utensil => utensil.label()).join(" "))
 }
-
-fn Player.longest_waits(self) -> List<Int> { @app.dinner.diners.map(diner => diner.longest_wait) }
 
 fn Player.arrows_from(self, seat: Size) -> List<Size> { waiting.blockers(@app.dinner.diners, seat) }
 
@@ -266,7 +249,7 @@ test "a snatch thaws the frozen circle at once, and ends the lesson" {
   expect player.meals()[0] == 0
   player.press(".")
   expect player.sees("tick 16 ") and player.meals()[0] == 1
-  player.press(".".repeat(84))
+  player.step(84)
   expect player.meals() == [4, 3, 3, 3, 4] and player.longest_waits() == [14, 28, 23, 18, 14]
 }
 
@@ -274,7 +257,7 @@ test "snatching the fork back freezes the circle again" {
   var player = lesson_at(1, 10)
   player.press("s{down}s")
   expect player.holdings()[1] == "Ψ2" and player.sees(all_five) and player.sees("tick 10 ")
-  player.press(".".repeat(40))
+  player.step(40)
   expect player.meals() == [0, 0, 0, 0, 0] and player.longest_waits() == [47, 47, 47, 47, 47]
 }
 
@@ -298,11 +281,12 @@ test "a polite holder goes on saying after you" {
 
 test "a snatch ends a replay's hint" {
   var player = comparing(" 8")
-  player.press("\r" + ".".repeat(10))
+  player.choose_row(0)
+  player.step(10)
   expect player.sees("tick 392 ") and player.sees("The first DEADLOCK")
   player.press("s")
   expect not player.sees("DEADLOCK") and player.sees(usual_hint)
-  player.press(".".repeat(108))
+  player.step(108)
   expect player.sees("tick 500 ") and player.meals() == [29, 26, 31]
 }
 
@@ -324,7 +308,7 @@ test "with nothing to snatch, the screen and its lesson stay as they are" {
 
 test "with nothing to snatch, a replay's hint stays, and comes true" {
   var player = comparing(" 8")
-  player.press("\r")
+  player.choose_row(0)
   while not player.arrows_from(0).is_empty() { player.press(".") }
   player.press("s")
   expect player.sees("The first DEADLOCK is at tick 392.") and player.step_to_trouble() == 392
