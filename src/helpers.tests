@@ -3,7 +3,7 @@ import ./diner { Appetite, Diner }
 import ./dinner { Dinner }
 import ./manners { Manners }
 import ./timing { Pace, Timing }
-import ./utensil { fork }
+import ./utensil { Utensil, fork }
 import ./verdict { Verdict }
 
 pub const all_is_well = Verdict { deadlocks: [], livelocks: [], starving: [] }
@@ -24,6 +24,14 @@ pub fn run(edit dinner: Dinner, ticks: Size) {
 }
 
 pub fn meals(dinner: Dinner) -> List<Int> { dinner.diners.map(diner => diner.meals) }
+
+// All that a user can choose about a dinner.
+pub fn setting(dinner: Dinner) -> (Pace, List<(Text, Manners, Appetite, List<Utensil>)>) {
+  (
+    dinner.timing.pace,
+    dinner.diners.map(diner => (copy diner.name, diner.manners, diner.appetite, copy diner.needs)),
+  )
+}
 
 // There are few forks, so that the diners compete for them.
 pub type ForkNumber = Int where 1 <= it <= 6
