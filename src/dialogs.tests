@@ -163,6 +163,14 @@ test "with one diner fewer, starvation shows in time, and there's no warning" {
   expect not player.sees(warning)
 }
 
+test "a lone diner has no trouble with any manners, and there's no warning" {
+  player = comparing(" 1xxxx")
+  rows = player.reads_table()
+  expect rows[1..7].all(row => row.ends_with(" 83 83 1 0/10 0/10 0/10"))
+  expect rows[7..9].all(row => row.ends_with(" 91 91 0 0/10 0/10 0/10"))
+  expect not player.sees(warning)
+}
+
 test "a row that's warned of is replayed from the start, and starves after tick 1,000" {
   set_time_limit(120s)
   var player = Player(" 7{"a".repeat(45)}c")

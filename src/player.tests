@@ -9,6 +9,7 @@ import ./view
 pub const up = "\x1b[A"
 pub const down = "\x1b[B"
 pub const right = "\x1b[C"
+pub const left = "\x1b[D"
 pub const escape = "\x1b"
 
 pub const usual_hint = "Changes take effect at once. Press r to see this table from the start."

@@ -57,6 +57,20 @@ test "three starve in the replay of lesson 7 with right first" {
   expect player.sees("STARVATION  Cicero, Diotima, Erasmus\n")
 }
 
+test "a livelock of one tick is counted, and is replayed in preference to starvation" {
+  var player = comparing(" 7ap")
+  expect player.reads_table()[5] == "backs off 158 19 231 0/10 4/10 10/10"
+  player.choose_row(4)
+  expect player.sees("tick 580 · natural · paused")
+  expect player.sees("\n The first LIVELOCK is at tick 590.")
+  player.step(9)
+  expect player.sees("DINING")
+  player.step(1)
+  expect player.sees("tick 590 ") and player.sees("LIVELOCK  Bacon → Cicero → Bacon\n")
+  player.step(1)
+  expect player.sees("DINING")
+}
+
 test "a replay looks as if it had been stepped to, and keeps the selected diner and the speed" {
   var player = comparing("8r+{down}")
   player.choose_row(0)

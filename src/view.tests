@@ -1,5 +1,5 @@
 import ./helpers { setting }
-import ./player { Player, down, escape, up, usual_hint }
+import ./player { Player, comparing, down, escape, left, lesson_at, right, up, usual_hint }
 
 test "dinner runs by itself, faster or slower" {
   (keys, ticks) = each(("", 4), ("+", 8), ("-", 2), ("-----", 1), ("+++++", 50))
@@ -31,6 +31,42 @@ test "a restart keeps the lesson, the table and its pace" {
   expect player.sees("Arendt · all or none · greedy eater")
 }
 
+test "a restart keeps rolling the dice, but a lesson always starts with the same ones" {
+  var player = lesson_at(8, 100)
+  expect player.meals() == [6, 5, 5] and player.longest_waits() == [5, 4, 6]
+
+  player.press("r")
+  player.step(100)
+  expect player.meals() == [6, 4, 6] and player.longest_waits() == [1, 5, 2]
+  expect player.sees("8. It worked yesterday")
+
+  player.press("8")
+  player.step(100)
+  expect player.meals() == [6, 5, 5] and player.longest_waits() == [5, 4, 6]
+}
+
+test "left, right, g, Enter and = work, and a lesson keeps just the speed and the pause" {
+  var player = Player(" 1{left}")
+  expect player.sees("Erasmus · left first")
+  player.press(right.repeat(2))
+  expect player.sees("Bacon · left first · normal eater")
+  for appetite in ["greedy", "light", "normal"] {
+    player.press("g")
+    expect player.sees("Bacon · left first · {appetite} eater")
+  }
+
+  player.press("\r")
+  expect player.sees("Teach Bacon some manners")
+  player.press("q")
+  expect not player.sees("Teach") and not player.session.has_quit()
+
+  player.press("=3")
+  expect player.sees("Arendt · all or none") and player.sees("tick 0 · lockstep · paused")
+  player.press(" ")
+  player.watch_for(1s)
+  expect player.sees("tick 8 · lockstep · 8/s")
+}
+
 test "the selection goes round the table" {
   expect Player(up).app.diner().name == "Erasmus"
   expect Player(down.repeat(6)).app.diner().name == "Bacon"
@@ -39,6 +75,17 @@ test "the selection goes round the table" {
 test "a newcomer is selected, and joins the circle after a restart" {
   player = Player("ar...")
   expect player.sees("Foot · left first") and player.sees("DEADLOCK  Arendt → Foot → Bacon")
+}
+
+test "nobody's needs change when someone goes who didn't share a fork with each neighbour" {
+  var player = Player(" 1u\rq")
+  expect player.sees("Arendt · left first · normal eater · needs Ψ2\n")
+  player.press("x")
+  expect player.sees("Bacon · left first · normal eater · needs Ψ2 Ψ3\n")
+  player.press(up)
+  expect player.sees("Erasmus · left first · normal eater · needs Ψ5 Ψ1\n")
+  player.step(100)
+  expect player.meals() == [7, 7, 8, 8] and player.longest_waits() == [16, 11, 6, 1]
 }
 
 test "the last diner can't be removed, and eats in peace" {
@@ -111,4 +158,18 @@ test "no key leaves a lesson's title or hint over a dinner that isn't the lesson
       }
     }
   }
+}
+
+test "choosing what the diners already have ends a lesson, but not a replay's hint" {
+  // These give one diner their own manners, everyone their own manners, and everyone the spoon.
+  keys = each("m\r", "me", "u{down.repeat(5)}eq")
+  (before, after) = (lesson_at(7, 20), lesson_at(7, 20, keys))
+  expect after.sees("Your own table") and after.sees(usual_hint)
+  expect after.sees("tick 20 · lockstep · paused")
+  expect after.frame.runs()[2..] == before.frame.runs()[2..]
+
+  var player = comparing(" 7")
+  player.choose_row(2)
+  player.press(keys)
+  expect player.sees("\n The first STARVATION is at tick 86.")
 }
