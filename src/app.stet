@@ -2,10 +2,11 @@
 import ./comparison { Comparison }
 import ./diner { Appetite, Diner }
 import ./dinner { Dinner, can_snatch, moves_one_utensil }
+import ./hint_source { HintSource }
 import ./lessons { Lesson }
 import ./manners { Manners }
 import ./seating
-import ./trial { Onset, is_on_course }
+import ./trial { is_on_course }
 import ./utensil { Kind, Utensil }
 
 // In ticks a second.
@@ -14,10 +15,7 @@ const speeds = [1, 2, 4, 8, 20, 50]
 pub type Dialog = closed | manners | utensils | help | comparison(Comparison)
 
 pub type App {
-  // This is none after a snatch or a change of table or pace, since the hint may then be wrong.
-  pub readonly lesson: Lesson?,
-  // The trouble that a replay comes to. This is none once dinner has strayed from the replay.
-  pub readonly foretold: Onset? = none,
+  pub readonly hint_source: HintSource,
   pub readonly dinner: Dinner,
   pub readonly selected: Size = 0,
   pub is_paused: Bool = false,
@@ -31,20 +29,27 @@ pub type App {
   claim @selected < @dinner.diners.size
   claim @speed < speeds.size
   // A lesson is only ever shown at its own pace.
-  claim if @lesson is some(lesson) { @dinner.timing.pace == lesson.pace }
+  claim if @hint_source is :lesson(lesson) { @dinner.timing.pace == lesson.pace }
   // **A replay's hint is true,** for as long as it's shown.
-  claim if @foretold is some(onset) { is_on_course(@dinner, onset) }
+  claim if @hint_source is :replay(onset) { is_on_course(@dinner, onset) }
 
-pub fn App.new() -> App { App { lesson: :deadlock, dinner: Lesson.deadlock.dinner() } }
+pub fn App.new() -> App {
+  App { hint_source: :lesson(:deadlock), dinner: Lesson.deadlock.dinner() }
+}
 
 pub fn App.open(edit self, lesson: Lesson) {
-  self = App { lesson, dinner: lesson.dinner(), is_paused: @is_paused, speed: @speed }
+  self = App {
+    hint_source: :lesson(lesson),
+    dinner: lesson.dinner(),
+    is_paused: @is_paused,
+    speed: @speed,
+  }
 }
 
 // The dice aren't reset, so a dinner that involves chance goes differently this time.
 pub fn App.restart(edit self) {
   @dinner = Dinner(@dinner.diners, @dinner.timing)
-  @foretold = none
+  @hint_source.note(:restart)
 }
 
 pub fn App.tick(edit self) { @dinner.tick() }
@@ -60,7 +65,7 @@ pub fn App.slow_down(edit self) { @speed = max(@speed - 1, 0) }
 
 pub fn App.switch_pace(edit self) {
   @dinner.timing.pace = if @dinner.timing.pace is :lockstep { :natural } else { :lockstep }
-  (@lesson, @foretold) = (none, none)
+  @hint_source.note(:change)
 }
 
 pub fn App.diner(self) -> read Diner { @dinner.diners[@selected] }
@@ -75,27 +80,27 @@ pub fn App.open_manners_menu(edit self) {
 }
 
 pub fn App.teach(edit self, manners: Manners) {
-  if @diner().manners != manners { @foretold = none }
+  @hint_source.note_choice(is_change: @diner().manners != manners)
   @dinner.teach(@selected, manners)
-  (@lesson, @dialog) = (none, :closed)
+  @dialog = :closed
 }
 
 pub fn App.teach_everyone(edit self, manners: Manners) {
-  if @dinner.diners.any(diner => diner.manners != manners) { @foretold = none }
+  @hint_source.note_choice(is_change: @dinner.diners.any(diner => diner.manners != manners))
   for seat in 0..@dinner.diners.size { @dinner.teach(seat, manners) }
-  (@lesson, @dialog) = (none, :closed)
+  @dialog = :closed
 }
 
 pub fn App.change_appetite(edit self) {
   next = Appetite.all[(Int(@diner().appetite) + 1) % Appetite.all.size]
   @dinner.set_appetite(@selected, next)
-  (@lesson, @foretold) = (none, none)
+  @hint_source.note(:change)
 }
 
 pub fn App.add_diner(edit self) {
   seating.add_diner(edit @dinner, after: @selected)
   @selected += 1
-  (@lesson, @foretold) = (none, none)
+  @hint_source.note(:change)
 }
 
 // The last diner stays, since a newcomer needs someone to sit beside.
@@ -103,19 +108,17 @@ pub fn App.remove_diner(edit self) {
   if @dinner.diners.size == 1 { return }
   seating.remove_diner(edit @dinner, @selected)
   @selected = max(@selected - 1, 0)
-  (@lesson, @foretold) = (none, none)
+  @hint_source.note(:change)
 }
 
 pub fn App.snatch(edit self) {
   claim if can_snatch(old @dinner.diners, old @selected) {
-    moves_one_utensil(old @dinner.diners, @dinner.diners, @selected)
-      and @lesson is none
-      and @foretold is none
+    moves_one_utensil(old @dinner.diners, @dinner.diners, @selected) and @hint_source is :own_table
   } else {
     identical(self, old self)
   }
 
-  if @dinner.snatch(@selected) { (@lesson, @foretold) = (none, none) }
+  if @dinner.snatch(@selected) { @hint_source.note(:change) }
 }
 
 pub fn App.open_utensils(edit self) {
@@ -134,13 +137,13 @@ pub fn App.add_utensil(edit self, kind: Kind) {
 pub fn App.toggle_need(edit self, utensil: Utensil) {
   is_needed = not @diner().needs.has(utensil)
   seating.set_need(edit @dinner, @selected, utensil, is_needed)
-  (@lesson, @foretold) = (none, none)
+  @hint_source.note(:change)
 }
 
 pub fn App.set_everyones_need(edit self, utensil: Utensil, is_needed: Bool) {
-  if @dinner.diners.any(diner => diner.needs.has(utensil) != is_needed) { @foretold = none }
+  is_change = @dinner.diners.any(diner => diner.needs.has(utensil) != is_needed)
+  @hint_source.note_choice(is_change)
   for seat in 0..@dinner.diners.size { seating.set_need(edit @dinner, seat, utensil, is_needed) }
-  @lesson = none
 }
 
 pub fn App.open_comparison(edit self) {
@@ -154,6 +157,7 @@ pub fn App.replay_choice(edit self) {
   :comparison(compared) = @dialog else return
   replay = compared.rows[@choice].replay() else return
   if replay.dinner.diners.size != @dinner.diners.size { panic("the table changed while compared") }
-  (@lesson, @foretold, @dinner) = (none, replay.onset, replay.dinner)
+  @dinner = replay.dinner
+  @hint_source = if replay.onset is some(onset) { :replay(onset) } else { :own_table }
   (@is_paused, @dialog) = (true, :closed)
 }

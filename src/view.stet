@@ -5,6 +5,7 @@ import ./app { App }
 import ./captions
 import ./chart
 import ./dialogs
+import ./hint_source { HintSource }
 import ./key_row { key_row }
 import ./lessons { Lesson }
 import ./mood
@@ -89,22 +90,27 @@ fn handle_keys(edit app: App) {
 fn header(app: App) {
   bar = Style { color: :numbered(230), background: picture.wood }
   speed = if app.is_paused { "paused" } else { "{app.ticks_a_second()}/s" }
-  title = app.lesson.map(lesson => "{lesson.digit()}. {lesson.title}") else "Your own table"
   ui.row(style: bar, () => {
     ui.label(" Table Manners ", style: Style { ..bar, bold: true })
-    ui.label(" {title}", style: bar, width: :fill)
+    ui.label(" {title(app.hint_source)}", style: bar, width: :fill)
     ui.label("tick {app.dinner.ticks} · {app.dinner.timing.pace} · {speed} ", style: bar)
   })
 
-  ui.label(" {hint(app)}", style: Style { italic: true })
+  ui.label(" {hint(app.hint_source)}", style: Style { italic: true })
 }
 
-fn hint(app: App) -> Text {
-  if app.lesson is some(lesson) {
-    lesson.hint()
-  } else if app.foretold is some(onset) {
-    "The first {onset.trouble.title} is at tick {onset.tick}. Press . to step, or space to run."
-  } else {
-    "Changes take effect at once. Press r to see this table from the start."
+fn title(source: HintSource) -> Text {
+  match source {
+    :lesson(lesson) => "{lesson.digit()}. {lesson.title}"
+    :replay(_) | :own_table => "Your own table"
+  }
+}
+
+fn hint(source: HintSource) -> Text {
+  match source {
+    :lesson(lesson) => lesson.hint()
+    :replay(onset) =>
+      "The first {onset.trouble.title} is at tick {onset.tick}. Press . to step, or space to run."
+    :own_table => "Changes take effect at once. Press r to see this table from the start."
   }
 }
