@@ -10,8 +10,8 @@ import ./holders { Holders }
 import ./timing { Timing }
 import ./utensil { Utensil }
 import ./verdict {
-  Sightings, Verdict, counts_courtesies, is_sound, rival_meals_have_rivals, rivals_on_last_bite,
-  sightings_are_current,
+  Glance, Sightings, Verdict, counts_courtesies, is_sound, rival_meals_have_rivals,
+  rivals_on_last_bite, sightings_are_current,
 }
 import ./waiting { has_arrow, is_deadlock, is_stuck_on, same_waits_same_lines, stuck_on, waits_for }
 

@@ -32,30 +32,40 @@ pub spec fn rivals_on_last_bite(diners: [Diner], seat: Int) -> Int {
     .count(other => are_rivals(diners, seat, other) and diners[other].activity is :eating(1))
 }
 
-pub spec fn lists_last_bites(diners: [Diner], seats: [Int]) -> Bool {
-  seats == range_list(0, diners.size).filter(seat => diners[seat].activity is :eating(1))
+// What an onlooker takes in about the whole table, once in each tick, so as not to go round it
+// again for every diner.
+pub type Glance { holders: Holders, seats_on_last_bite: List<Int> }
+
+pub fn Glance.new(diners: [Diner]) -> Glance {
+  claim result.is_true_of(diners)
+
+  var seats_on_last_bite = List<Int>()
+  for seat, diner in diners {
+    if diner.is_on_last_bite() { seats_on_last_bite.push(seat) }
+  }
+
+  Glance { holders: Holders(diners), seats_on_last_bite }
 }
 
-pub proof fn same_activities_same_bites(a: [Diner], b: [Diner], seats: [Int]) {
-  require a.size == b.size, every seat in 0..a.size { a[seat].activity == b[seat].activity }
-  claim lists_last_bites(a, seats) == lists_last_bites(b, seats)
+pub spec fn Glance.is_true_of(self, diners: [Diner]) -> Bool {
+  seats = range_list(0, diners.size).filter(seat => diners[seat].activity is :eating(1))
+  @holders.covers(diners) and @seats_on_last_bite == seats
+}
+
+// A glance depends only on what everyone holds and is doing.
+pub proof fn glance_stays_true(glance: Glance, a: [Diner], b: [Diner]) {
+  require glance.is_true_of(a), a.size == b.size
+  require every seat, diner in a {
+    diner.held == b[seat].held and diner.activity == b[seat].activity
+  }
+
+  claim glance.is_true_of(b)
 
   filter_same(
     range_list(0, a.size),
     seat => a[seat].activity is :eating(1),
     seat => b[seat].activity is :eating(1),
   )
-}
-
-pub fn seats_on_last_bite(diners: [Diner]) -> List<Int> {
-  claim lists_last_bites(diners, result)
-
-  var seats = List<Int>()
-  for seat, diner in diners {
-    if diner.is_on_last_bite() { seats.push(seat) }
-  }
-
-  seats
 }
 
 // Someone who's willing to let go earns a courtesy just when they say "after you" over a utensil
@@ -84,9 +94,10 @@ pub spec fn counts_courtesies(
   }
 }
 
-// Returns the diner's sightings, with those of the tick that has just ended added.
-pub fn watch(diners: [Diner], holders: Holders, finishing: [Int], seat: Size) -> Sightings {
-  proved require holders.covers(diners), lists_last_bites(diners, finishing)
+// Returns the diner's sightings, with those of the tick that has just ended added. The glance says
+// who holds the utensil that they want, and whose meals are on their last bite.
+pub fn updated_sightings(diners: [Diner], glance: Glance, seat: Size) -> Sightings {
+  proved require glance.is_true_of(diners)
 
   claim diners[seat].is_hungry() or result == Sightings {}
   claim if diners[seat].is_hungry() {
@@ -130,15 +141,16 @@ pub fn watch(diners: [Diner], holders: Holders, finishing: [Int], seat: Size) ->
   if not diner.is_hungry() { return Sightings {} }
 
   var seen = diner.seen
-  seen.rival_meals += finishing.count(other => diner.shares_with(diners[other]))
+  seen.rival_meals += glance.seats_on_last_bite.count(other => diner.shares_with(diners[other]))
 
   wanted = diner.next_utensil() else return seen
-  other = holders.find(diners, wanted) else return seen
+  other = glance.holders.find(diners, wanted) else return seen
 
   // Courtesy isn't to blame if a meal or a deadlock is in the diner's way. One elsewhere says
   // nothing about it.
   if diners[other].is_eating()
-      or (diner.activity is :yielding and leads_to_meal_or_deadlock(diners, holders, other)) {
+      or (diner.activity is :yielding
+        and leads_to_meal_or_deadlock(diners, glance.holders, other)) {
     seen.forget_courtesies()
   } else if diner.activity is :yielding {
     seen.courtesies += 1

@@ -107,9 +107,9 @@ fn Dinner.watch(edit self) {
   claim keeps_deadlocks(old @diners, @diners), only_sightings_differ(old @diners, @diners)
   claim counts_sightings(old @diners, @diners)
 
-  (holders, finishing) = (Holders(@diners), verdict.seats_on_last_bite(@diners))
+  glance = Glance(@diners)
   for seat in 0..@diners.size {
-    // Nothing else changes, so `holders` and `finishing` stay true.
+    // Nothing else changes, so the glance stays true.
     invariant only_sightings_differ(old @diners, @diners)
     invariant every later in seat..@diners.size { @diners[later] == (old @diners)[later] }
     invariant every done in 0..seat {
@@ -122,8 +122,8 @@ fn Dinner.watch(edit self) {
     }
 
     proof courtesies_ignore_sightings(old @diners, @diners)
-    proof verdict.same_activities_same_bites(old @diners, @diners, finishing)
-    @diners[seat].seen = verdict.watch(@diners, holders, finishing, seat)
+    proof verdict.glance_stays_true(glance, old @diners, @diners)
+    @diners[seat].seen = verdict.updated_sightings(@diners, glance, seat)
   }
 
   proof courtesies_ignore_sightings(old @diners, @diners)
