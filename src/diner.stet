@@ -170,11 +170,6 @@ pub spec fn has_single_holders(diners: [Diner]) -> Bool {
   }
 }
 
-// Returns the seat of whoever holds the utensil.
-pub fn holder(diners: [Diner], utensil: Utensil) -> Size? {
-  diners.find_where(diner => diner.held.has(utensil))
-}
-
 // The waiter serves those who ask in the order that they got hungry, and by seat in a tie. Someone
 // may go out of turn only if they need nothing that an earlier customer does.
 pub fn is_served_before(diners: [Diner], first: Size, second: Size) -> Bool {

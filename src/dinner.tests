@@ -1,4 +1,3 @@
-import ./diner { holder }
 import ./helpers { guest, in_lockstep, ring, run }
 import ./manners { Manners }
 import ./timing { Pace }
@@ -80,7 +79,7 @@ test "at a natural pace, either diner may win a tie" {
     var dinner = Dinner([guest([1]), guest([1])], Timing(:lockstep, u64(seed)))
     dinner.timing.pace = :natural
     run(edit dinner, 3)
-    winners.add(holder(dinner.diners, fork(1)))
+    winners.add(dinner.diners.find_where(diner => diner.held.has(fork(1))))
   }
 
   expect winners.size == 2 and winners.has(0) and winners.has(1)

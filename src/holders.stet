@@ -1,5 +1,5 @@
 // Finds who holds a utensil, without going round the table.
-import ./diner { Diner, holder }
+import ./diner { Diner }
 import ./utensil { Utensil }
 
 // Each utensil has a slot, by its number, for the seat of whoever took it. Two utensils can share a
@@ -36,7 +36,7 @@ pub fn Holders.note(edit self, seat: Size, held: [Utensil]) {
   for utensil in held { @slots[slot_of(utensil, @slots.size)] = seat }
 }
 
-// Returns the seat of whoever holds the utensil.
+// Returns the seat of whoever holds the utensil, which usually takes one look at its slot.
 pub fn Holders.find(self, diners: [Diner], utensil: Utensil) -> Size? {
   proved require @covers(diners)
 
@@ -44,5 +44,10 @@ pub fn Holders.find(self, diners: [Diner], utensil: Utensil) -> Size? {
   claim if result is some(seat) { seat < diners.size and diners[seat].held.has(utensil) }
 
   seat = try @slots[slot_of(utensil, @slots.size)]
-  if diners[seat].held.has(utensil) { seat } else { holder(diners, utensil) }
+  if diners[seat].held.has(utensil) { seat } else { find_by_going_round(diners, utensil) }
+}
+
+// This may look at every diner, so it's only for when another utensil has taken the slot.
+fn find_by_going_round(diners: [Diner], utensil: Utensil) -> Size? {
+  diners.find_where(diner => diner.held.has(utensil))
 }

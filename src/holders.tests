@@ -7,7 +7,7 @@ test "a holder is the one found by going round, however the table changes" (even
   evening.play((_, _, diners) => {
     holders = Holders(diners)
     for utensil in seating.utensils(diners) {
-      expect holders.find(diners, utensil) == holder(diners, utensil)
+      expect holders.find(diners, utensil) == diners.find_where(diner => diner.held.has(utensil))
     }
   })
 }
