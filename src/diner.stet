@@ -175,9 +175,9 @@ pub spec fn has_single_holders(diners: [Diner]) -> Bool {
 pub fn is_served_before(diners: [Diner], first: Size, second: Size) -> Bool {
   a = diners[first]
   b = diners[second]
-  a.manners is :waiter
+  (a.wait > b.wait or (a.wait == b.wait and first < second))
+    and a.manners is :waiter
     and b.manners is :waiter
     and a.is_hungry()
-    and (a.wait > b.wait or (a.wait == b.wait and first < second))
     and a.shares_with(b)
 }

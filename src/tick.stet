@@ -92,10 +92,16 @@ fn Dinner.may_take_all(self, seat: Size, holders: Holders) -> Bool {
 }
 
 fn Dinner.is_kept_in_line(self, seat: Size) -> Bool {
-  // It's usually a neighbour who's ahead, which saves going round the table.
-  if seat > 0 and is_served_before(@diners, seat - 1, seat) { return true }
-  if seat + 1 < @diners.size and is_served_before(@diners, seat + 1, seat) { return true }
-  for other in 0..@diners.size {
+  require seat < @diners.size
+  claim result == any other in 0..@diners.size { is_served_before(@diners, other, seat) }
+
+  // It's usually a neighbour who's ahead, so the search goes round the table from the seat before.
+  start = max(seat - 1, 0)
+  @is_anyone_ahead(seat, start, end: @diners.size) or @is_anyone_ahead(seat, 0, end: start)
+}
+
+fn Dinner.is_anyone_ahead(self, seat: Size, start: Size, end: Size) -> Bool {
+  for other in start..end {
     if is_served_before(@diners, other, seat) { return true }
   }
 
