@@ -16,9 +16,9 @@ const lead_in = 10
 // shorter ones a crowd would spend its time on that.
 const spell_of_work = 100ms
 
-// A tick may compare every need at the table with every other. This many such pairs take about a
-// twentieth of a second at most, which is often enough to look at the clock.
-const pairs_at_a_time = 30_000_000
+// The clock is read after about this many diners' turns, which take well under a millisecond.
+// Reading it after every tick would make a small table up to a quarter slower.
+const turns_per_reading = 1000
 
 pub data Figures {
   // The whole table's, in an average dinner.
@@ -191,13 +191,6 @@ spec fn has_unnoticed_hunger(trials: [Trial]) -> Bool {
 
 // Works until there's another row to show, or it's time to answer the keys.
 pub fn Comparison.work_for_a_spell(edit self) {
-  next = @rows.find_where(row => not row.is_complete()) else return
-  end = Clock.monotonic() + spell_of_work
-  while not @rows[next].is_complete() and Clock.monotonic() < end { @advance() }
-}
-
-// Does a little more of the work, on the first dinner that isn't over.
-pub fn Comparison.advance(edit self) {
   claim @rows.size == old @rows.size
   claim every index, row in @rows {
     row.manners == (old @rows)[index].manners and every number, trial in row.trials {
@@ -206,11 +199,11 @@ pub fn Comparison.advance(edit self) {
   }
 
   edit row = @rows.first_where(row => not row.is_complete()) else return
-  edit trial = row.trials.first_where(trial => not trial.is_over()) else return
-  trial.run(ticks_at_a_time(trial.dinner.diners))
-}
-
-fn ticks_at_a_time(diners: [Diner]) -> Int {
-  size = diners.size + diners.sum(diner => diner.needs.size)
-  pairs_at_a_time.ceil_div(size * size)
+  end = Clock.monotonic() + spell_of_work
+  for edit trial in row.trials {
+    while not trial.is_over() {
+      if Clock.monotonic() >= end { return }
+      trial.run(turns_per_reading.ceil_div(trial.dinner.diners.size))
+    }
+  }
 }

@@ -1,10 +1,11 @@
+import clock { FakeClock }
 import ./helpers { AnyTable, guest, ring, run }
 import ./lessons { Lesson }
 import ./verdict { Verdict }
 
 fn completed(take row: Row) -> Row {
   var comparison = Comparison { rows: [row] }
-  while not comparison.is_complete() { comparison.advance() }
+  while not comparison.is_complete() { comparison.work_for_a_spell() }
   comparison.rows[0]
 }
 
@@ -69,7 +70,9 @@ test "a row's dinners all differ, and the first is the lesson's" {
   }
 }
 
-test "rows get their figures from the top down, each when its tenth dinner is over" {
+test "rows get their figures from the top down, each when its tenth dinner is over"
+    with Clock = FakeClock { step: 40 } {
+  // By this clock, a spell is just long enough for one dinner of two.
   var comparison = Comparison(ring(2, :wait), :lockstep)
   for dinners in 0..=80 {
     for index, row in comparison.rows {
@@ -77,20 +80,18 @@ test "rows get their figures from the top down, each when its tenth dinner is ov
     }
 
     expect comparison.is_complete() == (dinners == 80)
-    comparison.advance()
+    comparison.work_for_a_spell()
   }
 }
 
-test "a larger table takes fewer ticks at a time, but always some" {
-  expect [100, 1000, 10_000].map(size => ticks_at_a_time(ring(size, :wait))) == [334, 4, 1]
-}
-
-test "work stops for the keys once a tenth of a second has gone" {
-  var comparison = Comparison(ring(100, :wait), :lockstep)
+test "work stops for the keys once a tenth of a second has gone, however large the table" {
+  // A larger table takes fewer ticks between readings of the clock, but always some.
+  (size, ticks) = each((100, 10), (300, 4), (10_000, 1))
+  var comparison = Comparison { rows: [Row(ring(size, :wait), :lockstep, none)] }
   start = Clock.monotonic()
   for elapsed in [0ms, 1ms, 99ms, 100ms] { Clock.monotonic.answer_next(start + elapsed) }
   comparison.work_for_a_spell()
-  expect comparison.rows[0].trials[0].dinner.ticks == 2 * 334
+  expect comparison.rows[0].trials[0].dinner.ticks == 2 * ticks
 }
 
 fn replay_by_hand(present: Dinner, manners: Manners?) -> Replay {
