@@ -50,35 +50,32 @@ fn notices(diners: [Diner], verdict: Verdict, columns: Size) -> List<Notice> {
   claim every trouble: Trouble { has_title(result, trouble.title) == verdict.has(trouble) }
 
   var found = List<Notice>()
-  if not verdict.deadlocks.is_empty() {
-    found.push(Notice {
-      title: "DEADLOCK",
-      mood: mood.of_trouble(:deadlock),
-      who: name_circles(diners, verdict.deadlocks).lines(columns - indent("DEADLOCK")),
-      why: "A frozen circle: each waits for the next, and none of them will let go.",
-    })
-  }
-
-  if not verdict.livelocks.is_empty() {
-    found.push(Notice {
-      title: "LIVELOCK",
-      mood: mood.of_trouble(:livelock),
-      who: name_circles(diners, verdict.livelocks).lines(columns - indent("LIVELOCK")),
-      why: "Endless politeness: utensils go up and down, but none of them gets to eat.",
-    })
-  }
-
-  if not verdict.starving.is_empty() {
-    found.push(Notice {
-      title: "STARVATION",
-      mood: mood.of_trouble(:starvation),
-      who: roll_call.of_diners(names(diners, verdict.starving))
-        .lines(columns - indent("STARVATION")),
-      why: "Still hungry, while rivals for the same utensils eat again and again.",
-    })
+  for trouble in Trouble.all {
+    if verdict.has(trouble) { found.push(notice_of(trouble, diners, verdict, columns)) }
   }
 
   if found.is_empty() { [all_clear(diners)] } else { found }
+}
+
+fn notice_of(trouble: Trouble, diners: [Diner], verdict: Verdict, columns: Size) -> Notice {
+  roll = match trouble {
+    :deadlock => name_circles(diners, verdict.deadlocks)
+    :livelock => name_circles(diners, verdict.livelocks)
+    :starvation => roll_call.of_diners(names(diners, verdict.starving))
+  }
+
+  Notice {
+    title: trouble.title,
+    mood: mood.of_trouble(trouble),
+    who: roll.lines(columns - indent(trouble.title)),
+    why: explanation(trouble),
+  }
+}
+
+table explanation(trouble: Trouble) -> Str {
+  :deadlock   => "A frozen circle: each waits for the next, and none of them will let go."
+  :livelock   => "Endless politeness: utensils go up and down, but none of them gets to eat."
+  :starvation => "Still hungry, while rivals for the same utensils eat again and again."
 }
 
 fn all_clear(diners: [Diner]) -> Notice {

@@ -25,8 +25,8 @@ pub data Figures {
   meals: Int,
   fewest: Int,
   longest_wait: Int,
-  // How many of the dinners had each of Trouble.all.
-  troubled: List<Int>,
+  // How many of the dinners had each trouble.
+  troubled: Map<Trouble, Int>,
 }
 
 pub data Replay { dinner: Dinner, onset: Onset? }
@@ -76,8 +76,9 @@ pub fn Row.figures(self) -> Figures? {
   claim if result is some(figures) { is_fewest(figures.fewest, @trials) }
   claim if result is some(figures) { is_longest(figures.longest_wait, @trials) }
   claim if result is some(figures) {
-    figures.troubled.size == 3 and every index, trouble in Trouble.all {
-      figures.troubled[index] == @trials.count(trial => not is_spared(trial.start, trouble, 1000))
+    every trouble: Trouble {
+      figures.troubled.get(trouble) is some(count)
+        and count == @trials.count(trial => not is_spared(trial.start, trouble, 1000))
     }
   }
 
@@ -88,7 +89,7 @@ pub fn Row.figures(self) -> Figures? {
     longest_wait: most(
       @trials.map(trial => most(trial.dinner.diners.map(diner => diner.longest_wait)))
     ),
-    troubled: Trouble.all.map(trouble => count_troubled(@trials, trouble)),
+    troubled: Map.of(Trouble.all, trouble => (trouble, count_troubled(@trials, trouble))),
   }
 }
 
@@ -174,12 +175,12 @@ fn Row.may_hide_starvation(self) -> Bool {
 
   figures = @figures() else return false
   prove every trouble: Trouble {
-    (figures.troubled[Int(trouble)] == 0) == are_spared(@trials, trouble)
+    (figures.troubled[trouble] == 0) == are_spared(@trials, trouble)
   } by {
     cases trouble
   }
 
-  figures.fewest == 0 and figures.troubled is [0, 0, 0]
+  figures.fewest == 0 and Trouble.all.all(trouble => figures.troubled[trouble] == 0)
 }
 
 // The dinners are all over, the fewest meals that anyone had is 0, and no notice was ever given.

@@ -18,13 +18,17 @@ fn restarted(take dinner: Dinner, manners: Manners?, seed: u64) -> Dinner {
   Dinner(dinner.diners, Timing(dinner.timing.pace, seed))
 }
 
+const worst_first = [Trouble.deadlock, :livelock, :starvation]
+
+// Returns whether the banner has each of those.
 fn notices(dinner: Dinner) -> [Bool; 3] {
   verdict = Verdict(dinner.diners)
   [verdict.deadlocks.size > 0, verdict.livelocks.size > 0, verdict.starving.size > 0]
 }
 
 fn figures_by_hand(present: Dinner, manners: Manners?) -> Figures {
-  var figures = Figures { meals: 0, fewest: 1000, longest_wait: 0, troubled: [0, 0, 0] }
+  troubled = Map.of(worst_first, trouble => (trouble, 0))
+  var figures = Figures { meals: 0, fewest: 1000, longest_wait: 0, troubled }
   for seed in 8..18 {
     var dinner = restarted(present, manners, u64(seed)), banners = List<[Bool; 3]>()
     for _ in 0..1000 {
@@ -38,8 +42,8 @@ fn figures_by_hand(present: Dinner, manners: Manners?) -> Figures {
       figures.longest_wait = max(figures.longest_wait, diner.longest_wait)
     }
 
-    for kind in 0..3 {
-      if banners.any(banner => banner[kind]) { figures.troubled[kind] += 1 }
+    for kind, trouble in worst_first {
+      if banners.any(banner => banner[kind]) { figures.troubled[trouble] += 1 }
     }
   }
 
@@ -95,7 +99,7 @@ test "work stops for the keys once a tenth of a second has gone, however large t
 }
 
 fn replay_by_hand(present: Dinner, manners: Manners?) -> Replay {
-  for kind, trouble in [Trouble.deadlock, :livelock, :starvation] {
+  for kind, trouble in worst_first {
     for seed in 8..18 {
       var ahead = restarted(present, manners, u64(seed))
       var behind = copy ahead

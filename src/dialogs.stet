@@ -120,9 +120,8 @@ fn compare_manners(edit app: App) {
   })
 }
 
-const headings: List<Text> = [
-  "Meals", "Fewest", "Longest wait", "Deadlock", "Livelock", "Starvation",
-]
+const figure_headings: List<Text> = ["Meals", "Fewest", "Longest wait"]
+const headings: List<Text> = figure_headings + Trouble.all.map(trouble => copy trouble.heading)
 
 fn column_headings() {
   table_line("", headings.map(heading => Run { text: heading, style: Style { bold: true } }))
@@ -136,8 +135,9 @@ fn show_row(row: Row) {
     style: Style {},
   })
 
-  for index, count in figures.troubled {
-    style = if count > 0 { mood.of_trouble(Trouble.all[index]).style() } else { Style {} }
+  for trouble in Trouble.all {
+    count = figures.troubled[trouble]
+    style = if count > 0 { mood.of_trouble(trouble).style() } else { Style {} }
     cells.push(Run { text: "{count}/{dinners_per_row}", style })
   }
 

@@ -15,11 +15,11 @@ const patience = 3
 // Each circle lists its seats in the order that they wait for each other.
 pub data Verdict { deadlocks: List<List<Size>>, livelocks: List<List<Size>>, starving: List<Size> }
 
-// The worst comes first.
-pub table Trouble | title: Str {
-  deadlock        | "DEADLOCK"
-  livelock        | "LIVELOCK"
-  starvation      | "STARVATION"
+// The worst comes first. The title is for its notice, and the heading for the comparison.
+pub table Trouble | title: Str   | heading: Str {
+  deadlock        | "DEADLOCK"   | "Deadlock"
+  livelock        | "LIVELOCK"   | "Livelock"
+  starvation      | "STARVATION" | "Starvation"
 }
 
 pub fn Verdict.has(self, trouble: Trouble) -> Bool {
