@@ -20,15 +20,19 @@ test "each kind of trouble is announced by its own name, and no other" {
 }
 
 test "one kind of trouble doesn't hide another" {
-  var dinner =
-    in_lockstep([guest([1, 2]), guest([2, 1]), guest([3, 4], :back_off), guest([4, 3], :back_off)])
+  var dinner = in_lockstep([
+    guest([1, 2]),
+    guest([2, 1]),
+    guest([3, 4], :backs_off),
+    guest([4, 3], :backs_off),
+  ])
   run(edit dinner, 20)
   shown = notices(dinner.diners, Verdict(dinner.diners), 80)
   expect shown.map(notice => notice.title) == ["DEADLOCK", "LIVELOCK"]
 }
 
 test "the banner has a line for each kind of trouble, and names everyone who's starving" {
-  diners = seating.round_table(6, :wait)
+  diners = seating.round_table(6, :left_first)
   verdict = Verdict { deadlocks: [[0, 1]], livelocks: [[2, 3]], starving: [4, 5] }
   var session = ui.Session.new((80, 3))
   frame =
@@ -78,8 +82,8 @@ test "a livelock that a change didn't cure is announced again after three more r
 test "a livelock comes back under the right names after the seats have shifted" {
   var dinner = in_lockstep([
     guest([3]),
-    Diner { ..guest([1, 2], :back_off), name: "Kant" },
-    Diner { ..guest([2, 1], :back_off), name: "Mill" },
+    Diner { ..guest([1, 2], :backs_off), name: "Kant" },
+    Diner { ..guest([2, 1], :backs_off), name: "Mill" },
   ])
 
   run(edit dinner, 20)
@@ -125,7 +129,7 @@ test "a circle of eight is named in full, over two lines" {
 
 // A circle of this size who take left first, and a pair with two forks of their own.
 fn circle_and_pair(size: Size) -> Dinner {
-  var guests = seating.round_table(size + 2, :wait)
+  var guests = seating.round_table(size + 2, :left_first)
   guests[size - 1].needs = [fork(size), fork(1)]
   guests[size + 1].needs = [fork(size + 2), fork(size + 1)]
   in_lockstep(guests)
@@ -169,7 +173,10 @@ fn AnyTrouble.deal(self) -> (List<Diner>, Verdict) {
   dice.shuffle(edit seats)
   deadlocks = @deadlocks.map(count => seats.split_off(seats.size - count))
   livelocks = @livelocks.map(count => seats.split_off(seats.size - count))
-  (seating.round_table(size, :wait), Verdict { deadlocks, livelocks, starving: seats[..@starving] })
+  (
+    seating.round_table(size, :left_first),
+    Verdict { deadlocks, livelocks, starving: seats[..@starving] },
+  )
 }
 
 fn banner(diners: [Diner], verdict: Verdict, columns: Size) -> Text {
@@ -240,18 +247,21 @@ test "a notice takes the lines that it needs, up to three, and leaves out no nam
 
 test "the selected diner, every notice and the keys stay on the screen with all three troubles" {
   // Two circles of forty, and thirty who each starve between two greedy eaters.
-  var guests = ring(40, :wait)
+  var guests = ring(40, :left_first)
   for seat in 0..40 {
-    guests.push(guest([41 + seat, 41 + (seat + 1) % 40], :back_off))
+    guests.push(guest([41 + seat, 41 + (seat + 1) % 40], :backs_off))
   }
 
   for left in 100..190 by 3 {
-    guests.push(guest([left], :wait, :greedy))
-    guests.push(guest([left + 1, left + 2], :wait, :greedy))
+    guests.push(guest([left], :left_first, :greedy))
+    guests.push(guest([left + 1, left + 2], :left_first, :greedy))
     guests.push(guest([left, left + 1], :all_or_none))
   }
 
-  for seat, named in seating.round_table(guests.size, :wait) { guests[seat].name = named.name }
+  for seat, named in seating.round_table(guests.size, :left_first) {
+    guests[seat].name = named.name
+  }
+
   var dinner = in_lockstep(guests)
   run(edit dinner, 60)
 

@@ -77,7 +77,7 @@ test "a row's dinners all differ, and the first is the lesson's" {
 test "rows get their figures from the top down, each when its tenth dinner is over"
     with Clock = FakeClock { step: 40 } {
   // By this clock, a spell is just long enough for one dinner of two.
-  var comparison = Comparison(ring(2, :wait), :lockstep)
+  var comparison = Comparison(ring(2, :left_first), :lockstep)
   for dinners in 0..=80 {
     for index, row in comparison.rows {
       expect (row.figures() is not none) == (index < dinners / 10)
@@ -91,7 +91,7 @@ test "rows get their figures from the top down, each when its tenth dinner is ov
 test "work stops for the keys once a tenth of a second has gone, however large the table" {
   // A larger table takes fewer ticks between readings of the clock, but always some.
   (size, ticks) = each((100, 10), (300, 4), (10_000, 1))
-  var comparison = Comparison { rows: [Row(ring(size, :wait), :lockstep, none)] }
+  var comparison = Comparison { rows: [Row(ring(size, :left_first), :lockstep, none)] }
   start = Clock.monotonic()
   for elapsed in [0ms, 1ms, 99ms, 100ms] { Clock.monotonic.answer_next(start + elapsed) }
   comparison.work_for_a_spell()
@@ -135,11 +135,11 @@ test "a replay is, tick for tick, the first dinner with the worst trouble" (
 
 test "a deadlock is worse than a livelock, which is worse than starvation" {
   starving = [
-    guest([1], :wait, :greedy),
-    guest([2, 3], :wait, :greedy),
+    guest([1], :left_first, :greedy),
+    guest([2, 3], :left_first, :greedy),
     guest([1, 2], :all_or_none),
   ]
-  dancing = [guest([4, 5], :back_off), guest([5, 4], :back_off)]
+  dancing = [guest([4, 5], :backs_off), guest([5, 4], :backs_off)]
   frozen = [guest([6, 7]), guest([7, 6])]
   guests = starving[..] + dancing + frozen
   (count, worst) = each((3, Trouble.starvation), (5, Trouble.livelock), (7, Trouble.deadlock))

@@ -15,7 +15,8 @@ test "teaching one diner to back off thaws the circle" {
   expect not player.sees("DEADLOCK")
   player.step(60)
   diners = player.app.dinner.diners
-  expect diners.map(diner => diner.manners) == [:wait, :back_off, :wait, :wait, :wait]
+  expect diners.map(diner => diner.manners)
+    == [:left_first, :backs_off, :left_first, :left_first, :left_first]
   expect diners.all(diner => diner.meals > 0)
 }
 

@@ -36,7 +36,7 @@ const diary_size = 200
 
 pub data Diner {
   name: Text,
-  manners: Manners = :wait,
+  manners: Manners = :left_first,
   appetite: Appetite = :normal,
   // Everything that a meal requires, from left to right.
   needs: List<Utensil>,
@@ -56,7 +56,7 @@ pub spec fn holds_everything(diner: Diner) -> Bool {
 }
 
 pub spec fn holds_only_what_they_may(diner: Diner) -> Bool {
-  if diner.manners is :all_or_none | :waiter {
+  if diner.manners is :all_or_none | :asks_waiter {
     diner.held.is_empty() or diner.held == diner.needs
   } else {
     every utensil in diner.held { diner.needs.has(utensil) }
@@ -79,9 +79,9 @@ pub fn Diner.next_utensil(self) -> Utensil? {
   claim if result is some(utensil) { @needs.has(utensil) and not @held.has(utensil) }
 
   match @manners {
-    :reversed => @needs.last_where(utensil => not @held.has(utensil))
-    :ordered => lowest_missing(@needs, @held)
-    :wait | :back_off | :random_back_off | :all_or_none | :waiter =>
+    :right_first => @needs.last_where(utensil => not @held.has(utensil))
+    :by_number => lowest_missing(@needs, @held)
+    :left_first | :backs_off | :rolls_dice | :all_or_none | :asks_waiter =>
       @needs.first_where(utensil => not @held.has(utensil))
   }
 }
@@ -176,8 +176,8 @@ pub fn is_served_before(diners: [Diner], first: Size, second: Size) -> Bool {
   a = diners[first]
   b = diners[second]
   (a.wait > b.wait or (a.wait == b.wait and first < second))
-    and a.manners is :waiter
-    and b.manners is :waiter
+    and a.manners is :asks_waiter
+    and b.manners is :asks_waiter
     and a.is_hungry()
     and a.shares_with(b)
 }

@@ -49,9 +49,9 @@ spec fn eaters_are_equipped(diners: [Diner]) -> Bool {
 // Those who take all or none hold nothing between meals, and the stubborn never say "after you".
 spec fn acts_by_their_manners(diner: Diner) -> Bool {
   match diner.manners {
-    :all_or_none | :waiter => diner.held.is_empty() or diner.activity is :eating(_)
-    :wait | :reversed | :ordered => diner.activity is not :yielding
-    :back_off | :random_back_off => true
+    :all_or_none | :asks_waiter => diner.held.is_empty() or diner.activity is :eating(_)
+    :left_first | :right_first | :by_number => diner.activity is not :yielding
+    :backs_off | :rolls_dice => true
   }
 }
 

@@ -31,15 +31,19 @@ test "someone who needs nothing eats with their fingers" {
 }
 
 test "manners decide what's picked up first" {
-  (manners, first) =
-    each((Manners.wait, 2), (Manners.reversed, 3), (Manners.ordered, 1), (Manners.back_off, 2))
+  (manners, first) = each(
+    (Manners.left_first, 2),
+    (Manners.right_first, 3),
+    (Manners.by_number, 1),
+    (Manners.backs_off, 2),
+  )
   var dinner = in_lockstep([guest([2, 1, 3], manners)])
   run(edit dinner, 3)
   expect dinner.diners[0].held == [fork(first)]
 }
 
 test "a polite diner says after you, puts everything down, pauses and tries again" {
-  var dinner = in_lockstep([guest([2]), guest([1, 2], :back_off)])
+  var dinner = in_lockstep([guest([2]), guest([1, 2], :backs_off)])
   run(edit dinner, 4)
   expect dinner.diners[1].activity is :yielding and dinner.diners[1].held == [fork(1)]
   run(edit dinner, 1)
@@ -49,7 +53,7 @@ test "a polite diner says after you, puts everything down, pauses and tries agai
 }
 
 test "all or none lets a later diner jump the line, and the waiter doesn't" {
-  (manners, jumps) = each((Manners.all_or_none, true), (Manners.waiter, false))
+  (manners, jumps) = each((Manners.all_or_none, true), (Manners.asks_waiter, false))
   var dinner = in_lockstep([
     guest([1], manners),
     guest([2, 1], manners),
@@ -63,7 +67,7 @@ test "all or none lets a later diner jump the line, and the waiter doesn't" {
 
 test "the waiter feeds a round table one diner at a time, but only in lockstep" {
   pace = each(Pace.all)
-  var dinner = Dinner(ring(20, :waiter), Timing(pace, seed: 1)), most_at_once = 0
+  var dinner = Dinner(ring(20, :asks_waiter), Timing(pace, seed: 1)), most_at_once = 0
   for _ in 0..1000 {
     dinner.tick()
     most_at_once = max(most_at_once, dinner.diners.count(diner => diner.is_eating()))
@@ -86,7 +90,7 @@ test "at a natural pace, either diner may win a tie" {
 }
 
 test "a meal doesn't count if something more becomes required in the middle of it" {
-  var dinner = in_lockstep([guest([1]), guest([2], :wait, :greedy)])
+  var dinner = in_lockstep([guest([1]), guest([2], :left_first, :greedy)])
   run(edit dinner, 7)
   expect dinner.diners[0].is_on_last_bite()
   dinner.set_needs(0, [fork(1), fork(2)])

@@ -8,7 +8,7 @@ import ./verdict { Verdict }
 
 pub const all_is_well = Verdict { deadlocks: [], livelocks: [], starving: [] }
 
-pub fn guest(forks: [Int], manners: Manners = :wait, appetite: Appetite = :normal) -> Diner {
+pub fn guest(forks: [Int], manners: Manners = :left_first, appetite: Appetite = :normal) -> Diner {
   Diner { name: "Guest", manners, appetite, needs: forks.map(number => fork(number)) }
 }
 

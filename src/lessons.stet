@@ -9,14 +9,14 @@ import ./utensil { Utensil }
 pub const seed = 8
 
 pub table Lesson | title: Str            | manners: Manners | pace: Pace {
-  deadlock       | "The frozen circle"   | :wait            | :lockstep
-  livelock       | "After you"           | :back_off        | :lockstep
+  deadlock       | "The frozen circle"   | :left_first      | :lockstep
+  livelock       | "After you"           | :backs_off       | :lockstep
   starvation     | "Greedy neighbours"   | :all_or_none     | :lockstep
-  odd_one_out    | "The odd one out"     | :wait            | :lockstep
-  dice           | "Courtesy with dice"  | :random_back_off | :lockstep
-  waiter         | "Ask the waiter"      | :waiter          | :lockstep
-  spoon          | "One serving spoon"   | :ordered         | :lockstep
-  bad_luck       | "It worked yesterday" | :wait            | :natural
+  odd_one_out    | "The odd one out"     | :left_first      | :lockstep
+  dice           | "Courtesy with dice"  | :rolls_dice      | :lockstep
+  waiter         | "Ask the waiter"      | :asks_waiter     | :lockstep
+  spoon          | "One serving spoon"   | :by_number       | :lockstep
+  bad_luck       | "It worked yesterday" | :left_first      | :natural
 }
 
 pub fn Lesson.hint(self) -> Str {
@@ -40,7 +40,7 @@ pub fn Lesson.dinner(self) -> Dinner {
   match self {
     :deadlock | :livelock | :dice => {}
     :starvation | :waiter => (guests[0].appetite, guests[3].appetite) = (:greedy, :greedy)
-    :odd_one_out => guests[4].manners = :reversed
+    :odd_one_out => guests[4].manners = :right_first
     :spoon => for edit guest in guests { guest.needs.push(Utensil { kind: :spoon, number: 6 }) }
     :bad_luck => for edit guest in guests { guest.appetite = :light }
   }

@@ -9,7 +9,7 @@ spec fn is_livelock(diners: [Diner], circle: [Size]) -> Bool {
     and (every i in 1..circle.size { are_rivals(diners, circle[i - 1], circle[i]) })
     and are_rivals(diners, circle[circle.size - 1], circle[0])
     and any seat in circle {
-      diners[seat].manners is not (:wait | :reversed | :ordered)
+      diners[seat].manners is not (:left_first | :right_first | :by_number)
         and diners[seat].seen.courtesies >= 3
     }
 }
@@ -32,7 +32,7 @@ spec fn has_every_polite_circle(diners: [Diner], found: [List<Size>]) -> Bool {
 }
 
 spec fn keeps_giving_way_to(diner: Diner) -> Size? {
-  if diner.manners is (:back_off | :random_back_off) and diner.seen.courtesies >= 3 {
+  if diner.manners is (:backs_off | :rolls_dice) and diner.seen.courtesies >= 3 {
     diner.seen.gave_way_to
   } else {
     none

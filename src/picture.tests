@@ -115,7 +115,7 @@ test "an arrow runs from the diner who waits to the one who's waited for" {
   size = each(2..=distinct_moods.size)
   from = each(0..size)
   to = (from + each(1..size)) % size
-  var diners = seating.round_table(size, :wait).map(diner => Diner { ..diner, needs: [] })
+  var diners = seating.round_table(size, :left_first).map(diner => Diner { ..diner, needs: [] })
   diners[from] = Diner { ..diners[from], needs: [fork(1)], activity: :reaching }
   diners[to] = Diner { ..diners[to], needs: [fork(1)], held: [fork(1)], activity: :eating(1) }
 
@@ -171,13 +171,14 @@ test "the frozen circle's arrows go counterclockwise" {
 
 test "a small window shows every arrow of a circle of up to twenty" {
   size = each(2..=20)
-  var dinner = in_lockstep(ring(size, each(:wait, :reversed)))
+  var dinner = in_lockstep(ring(size, each(:left_first, :right_first)))
   run(edit dinner, 3)
   expect arrowheads(picture_of(dinner)).size == size
 }
 
 test "those arrows are still shown when the notice has taken rows from the picture" {
   size = each(7..=20)
-  player = Player.at_table(in_lockstep(seating.round_table(size, each(:wait, :reversed))), "...")
+  player =
+    Player.at_table(in_lockstep(seating.round_table(size, each(:left_first, :right_first))), "...")
   expect arrowheads(player.frame).size == size
 }

@@ -6,7 +6,7 @@ test "a replay gives the table its row's manners, and never starts before tick 0
   var player = comparing(" 1")
   player.choose_row(4)
   expect player.sees("Your own table") and player.sees("tick 2 · lockstep · paused")
-  expect player.app.dinner.diners.all(diner => diner.manners is :back_off)
+  expect player.app.dinner.diners.all(diner => diner.manners is :backs_off)
   expect player.sees("The first LIVELOCK is at tick 12.")
   expect player.step_to_trouble() == 12
   expect player.sees("LIVELOCK  Arendt")
@@ -44,7 +44,7 @@ test "the replay of a row with no trouble is its first dinner, from the start" {
   player.choose_row(0)
   expect player.sees("tick 0 · lockstep · paused") and player.sees(usual_hint)
   manners = player.app.dinner.diners.map(diner => diner.manners)
-  expect manners == [:back_off, :wait, :wait, :wait, :wait]
+  expect manners == [:backs_off, :left_first, :left_first, :left_first, :left_first]
   player.step(1000)
   expect player.meals() == [70, 70, 71, 71, 72]
 }

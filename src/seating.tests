@@ -6,10 +6,11 @@ fn needs(dinner: Dinner) -> List<List<Int>> {
 }
 
 test "a newcomer shares a fork with each neighbour, and leaving undoes that" {
-  var dinner = in_lockstep(round_table(3, :waiter))
+  var dinner = in_lockstep(round_table(3, :asks_waiter))
   add_diner(edit dinner, after: 0)
   expect dinner.diners.map(diner => diner.name) == ["Arendt", "Diotima", "Bacon", "Cicero"]
-  expect needs(dinner) == [[1, 2], [2, 4], [4, 3], [3, 1]] and dinner.diners[1].manners is :waiter
+  expect needs(dinner) == [[1, 2], [2, 4], [4, 3], [3, 1]]
+    and dinner.diners[1].manners is :asks_waiter
   remove_diner(edit dinner, 1)
   expect needs(dinner) == [[1, 2], [2, 3], [3, 1]]
 }
@@ -27,7 +28,7 @@ test "a newcomer needs the spoon that everyone shares" {
 }
 
 test "a round table stays round, whoever comes and goes" (changes: List<(Bool, u8)>) {
-  var dinner = in_lockstep(round_table(2, :back_off))
+  var dinner = in_lockstep(round_table(2, :backs_off))
   for (arrives, place) in changes.first_items(40) {
     seat = place % dinner.diners.size
     if arrives or dinner.diners.size == 2 {
@@ -48,7 +49,7 @@ test "a round table stays round, whoever comes and goes" (changes: List<(Bool, u
 }
 
 test "the last diner keeps two forks, and shares them both with the next to come" {
-  var dinner = in_lockstep(round_table(2, :wait))
+  var dinner = in_lockstep(round_table(2, :left_first))
   remove_diner(edit dinner, 1)
   expect needs(dinner) == [[1, 2]]
   add_diner(edit dinner, after: 0)

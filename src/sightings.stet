@@ -78,7 +78,7 @@ pub spec fn counts_courtesies(
   after: Sightings,
 ) -> Bool {
   diner = diners.get(seat) else return false
-  if diner.manners is :wait | :reversed | :ordered { return true }
+  if diner.manners is :left_first | :right_first | :by_number { return true }
   if not diner.is_hungry() { return after.courtesies == 0 }
   wanted = diner.next_utensil() else return after.courtesies == before.courtesies
   is_eaten_with = any other in diners { other.held.has(wanted) and other.activity is :eating(_) }

@@ -27,7 +27,7 @@ pub fn Dinner.snatch(edit self, seat: Size) -> Bool {
 // They're stubborn, and their arrow points to someone who isn't eating.
 pub spec fn can_snatch(diners: [Diner], seat: Size) -> Bool {
   diner = diners.get(seat) else return false
-  diner.manners is (:wait | :reversed | :ordered) and any other in 0..diners.size {
+  diner.manners is (:left_first | :right_first | :by_number) and any other in 0..diners.size {
     waits_for(diners, seat, other) and diners[other].activity is not :eating(_)
   }
 }

@@ -10,7 +10,8 @@ import ./verdict { Sightings, Verdict }
 import ./waiting
 
 test "a diner snatches what their manners reach for, and eats at their next turn" {
-  (manners, snatched) = each((Manners.wait, 2), (Manners.reversed, 3), (Manners.ordered, 1))
+  (manners, snatched) =
+    each((Manners.left_first, 2), (Manners.right_first, 3), (Manners.by_number, 1))
   var dinner = in_lockstep([guest([1, 4]), guest([2, 4]), guest([3, 4]), guest([4])])
   dinner.welcome(4, guest([2, 1, 3], manners))
   run(edit dinner, 3)
@@ -35,7 +36,7 @@ test "nothing is snatched from a diner who's eating, and their meal counts" {
 }
 
 test "a snatch can freeze diners who all go by number" {
-  var dinner = in_lockstep(List.filled(2, guest([1, 2, 3], :ordered)))
+  var dinner = in_lockstep(List.filled(2, guest([1, 2, 3], :by_number)))
   run(edit dinner, 4)
   expect Verdict(dinner.diners) == all_is_well and dinner.snatch(1)
   expect dinner.diners.map(diner => copy diner.held) == [[fork(2)], [fork(1)]]
@@ -43,7 +44,7 @@ test "a snatch can freeze diners who all go by number" {
 }
 
 test "after a snatch elsewhere at the table, a livelock has to show itself again" {
-  var dinner = in_lockstep(ring(2, :back_off) + [guest([3, 4]), guest([4, 3])])
+  var dinner = in_lockstep(ring(2, :backs_off) + [guest([3, 4]), guest([4, 3])])
   run(edit dinner, 12)
   expect Verdict(dinner.diners).livelocks == [[0, 1]] and dinner.snatch(2)
 
@@ -60,9 +61,9 @@ test "after a snatch elsewhere at the table, a livelock has to show itself again
 fn after_snatch(take diners: List<Diner>, seat: Size) -> List<Diner>? {
   snatcher = copy diners[seat]
   in_order = match snatcher.manners {
-    :wait => snatcher.needs
-    :reversed => snatcher.needs.reversed()
-    :ordered => snatcher.needs.sorted_by(utensil => utensil.number)
+    :left_first => snatcher.needs
+    :right_first => snatcher.needs.reversed()
+    :by_number => snatcher.needs.sorted_by(utensil => utensil.number)
     else => return none
   }
 

@@ -58,8 +58,9 @@ fn Dinner.reach(edit self, seat: Size, holders: Holders) {
   claim if has_arrow(old @diners, seat) { @diners[seat].held == old @diners[seat].held }
 
   match @diners[seat].manners {
-    :wait | :reversed | :ordered | :back_off | :random_back_off => @reach_for_next(seat, holders)
-    :all_or_none | :waiter => if @may_take_all(seat, holders) {
+    :left_first | :right_first | :by_number | :backs_off | :rolls_dice =>
+      @reach_for_next(seat, holders)
+    :all_or_none | :asks_waiter => if @may_take_all(seat, holders) {
       @diners[seat].held = @diners[seat].needs
     }
   }
@@ -69,7 +70,8 @@ fn Dinner.reach(edit self, seat: Size, holders: Holders) {
 
 fn Dinner.reach_for_next(edit self, seat: Size, holders: Holders) {
   proved require holders.covers(@diners)
-  proved require @diners.get(seat) is some(diner) and diner.manners is not (:all_or_none | :waiter)
+  proved require @diners.get(seat) is some(diner)
+    and diner.manners is not (:all_or_none | :asks_waiter)
 
   claim if has_arrow(old @diners, seat) { @diners[seat].held == old @diners[seat].held }
   claim if old @diners[seat].activity is :reaching and not has_arrow(old @diners, seat) {
@@ -88,7 +90,7 @@ fn Dinner.may_take_all(self, seat: Size, holders: Holders) -> Bool {
   proved require holders.covers(@diners)
 
   @diners[seat].needs.all(utensil => holders.find(@diners, utensil) is none)
-    and not (@diners[seat].manners is :waiter and @is_kept_in_line(seat))
+    and not (@diners[seat].manners is :asks_waiter and @is_kept_in_line(seat))
 }
 
 fn Dinner.is_kept_in_line(self, seat: Size) -> Bool {

@@ -35,11 +35,7 @@ pub fn Timing.eating_time(edit self, diner: Diner) -> Ticks { @vary(diner.appeti
 
 // A random back-off is random at either pace, since that's the point of it.
 pub fn Timing.pause(edit self, diner: Diner) -> Ticks {
-  if diner.manners is :random_back_off {
-    @dice.between(1, longest_random_pause)
-  } else {
-    polite_pause
-  }
+  if diner.manners is :rolls_dice { @dice.between(1, longest_random_pause) } else { polite_pause }
 }
 
 // Returns the seats in the order that they reach for things during one tick.

@@ -23,8 +23,8 @@ test "a deadlock doesn't hide the trouble that comes after it" {
   var trial = Trial(in_lockstep([
     guest([1, 2]),
     guest([2, 1]),
-    guest([3, 4], :back_off),
-    guest([4, 3], :back_off),
+    guest([3, 4], :backs_off),
+    guest([4, 3], :backs_off),
   ]))
   trial.run(20)
   expect trial.onset_ticks() == [3, 12, none]

@@ -9,13 +9,13 @@ import ./seating
 import ./utensil { Utensil, fork }
 
 test "a frozen circle is a deadlock and nothing else" {
-  var dinner = in_lockstep(ring(5, :wait))
+  var dinner = in_lockstep(ring(5, :left_first))
   run(edit dinner, 100)
   expect Verdict(dinner.diners) == Verdict { ..all_is_well, deadlocks: [[0, 1, 2, 3, 4]] }
 }
 
 test "polite diners in lockstep are in a livelock from their third retreat on" {
-  var dinner = in_lockstep(ring(5, :back_off))
+  var dinner = in_lockstep(ring(5, :backs_off))
   run(edit dinner, 11)
   expect Verdict(dinner.diners) == all_is_well
   for _ in 0..100 {
@@ -26,10 +26,10 @@ test "polite diners in lockstep are in a livelock from their third retreat on" {
 
 test "a stubborn diner is in a livelock if two polite ones keep picking up their fork" {
   var dinner = in_lockstep([
-    guest([2, 1, 3], :back_off),
-    guest([1, 4, 3], :back_off, :greedy),
-    guest([3, 1], :wait, :light),
-    guest([2, 3], :back_off),
+    guest([2, 1, 3], :backs_off),
+    guest([1, 4, 3], :backs_off, :greedy),
+    guest([3, 1], :left_first, :light),
+    guest([2, 3], :backs_off),
   ])
 
   run(edit dinner, 150)
@@ -38,9 +38,9 @@ test "a stubborn diner is in a livelock if two polite ones keep picking up their
 
 test "a livelock isn't hidden by a rival who eats with something that it never gets to" {
   var dinner = in_lockstep([
-    guest([1, 2, 3], :back_off),
-    guest([2, 1], :back_off),
-    guest([3], :wait, each(Appetite.all)),
+    guest([1, 2, 3], :backs_off),
+    guest([2, 1], :backs_off),
+    guest([3], :left_first, each(Appetite.all)),
   ])
 
   run(edit dinner, 11)
@@ -55,14 +55,14 @@ type Dance = pair | ring | one_stubborn | three_stubborn
 // In lockstep, none of them ever holds all of their forks.
 fn Dance.dancers(self) -> List<Diner> {
   match self {
-    :pair => ring(2, :back_off)
-    :ring => ring(5, :back_off)
-    :one_stubborn => [guest([1, 2, 3], :back_off), guest([1, 2, 4], :back_off), guest([3, 2, 1])]
+    :pair => ring(2, :backs_off)
+    :ring => ring(5, :backs_off)
+    :one_stubborn => [guest([1, 2, 3], :backs_off), guest([1, 2, 4], :backs_off), guest([3, 2, 1])]
     :three_stubborn => [
       guest([5, 1]),
-      guest([3, 2, 4], :back_off),
+      guest([3, 2, 4], :backs_off),
       guest([1, 2, 4]),
-      guest([3, 5], :back_off),
+      guest([3, 5], :backs_off),
       guest([4, 3]),
     ]
   }
@@ -98,7 +98,7 @@ test "a dance that never ends stays announced, whatever goes on at the rest of t
 }
 
 test "backing off for a random time ends the dance" {
-  var dinner = in_lockstep(ring(5, :random_back_off))
+  var dinner = in_lockstep(ring(5, :rolls_dice))
   for _ in 0..500 {
     dinner.tick()
     expect Verdict(dinner.diners).livelocks.is_empty()
@@ -108,14 +108,18 @@ test "backing off for a random time ends the dance" {
 }
 
 test "backing off from a frozen circle isn't a livelock" {
-  var dinner = in_lockstep([guest([1, 2]), guest([2, 1]), guest([3, 1], :back_off)])
+  var dinner = in_lockstep([guest([1, 2]), guest([2, 1]), guest([3, 1], :backs_off)])
   run(edit dinner, 100)
   expect Verdict(dinner.diners) == Verdict { ..all_is_well, deadlocks: [[0, 1]] }
 }
 
 test "two who take turns at backing off from a frozen circle aren't in a livelock" {
-  var dinner =
-    in_lockstep([guest([1, 2]), guest([2, 1]), guest([3, 1], :back_off), guest([3, 1], :back_off)])
+  var dinner = in_lockstep([
+    guest([1, 2]),
+    guest([2, 1]),
+    guest([3, 1], :backs_off),
+    guest([3, 1], :backs_off),
+  ])
   run(edit dinner, 2)
   for _ in 0..100 {
     dinner.tick()
@@ -130,12 +134,15 @@ fn behind_a_line(length: Size, is_frozen: Bool = false) -> Dinner {
   var guests: List<Diner> = if is_frozen {
     [guest([head, head + 1]), guest([head + 1, head])]
   } else {
-    List.filled(2, guest([head], :wait, :greedy))
+    List.filled(2, guest([head], :left_first, :greedy))
   }
 
   for held in reverse 2..head { guests.push(guest([held, held + 1])) }
-  guests += List.filled(2, guest([1, 2], :back_off))
-  for seat, named in seating.round_table(guests.size, :wait) { guests[seat].name = named.name }
+  guests += List.filled(2, guest([1, 2], :backs_off))
+  for seat, named in seating.round_table(guests.size, :left_first) {
+    guests[seat].name = named.name
+  }
+
   in_lockstep(guests)
 }
 
@@ -160,8 +167,8 @@ test "nor is it a livelock however long the line is, behind a meal or a deadlock
 
 test "a diner starves once their two rivals have finished six meals" {
   var dinner = in_lockstep([
-    guest([1], :wait, :greedy),
-    guest([2, 3], :wait, :greedy),
+    guest([1], :left_first, :greedy),
+    guest([2, 3], :left_first, :greedy),
     guest([1, 2], :all_or_none),
   ])
 
@@ -179,7 +186,7 @@ test "a diner starves once their two rivals have finished six meals" {
 }
 
 test "nothing goes wrong if everyone asks the waiter" (drawn: AnyTable) {
-  var dinner = drawn.dinner(everyone: :waiter)
+  var dinner = drawn.dinner(everyone: :asks_waiter)
   for _ in 0..150 {
     dinner.tick()
     expect Verdict(dinner.diners) == all_is_well
@@ -238,7 +245,7 @@ test "each polite diner in a livelock has backed off three times at this very ta
     }
 
     for circle in Verdict(diners).livelocks {
-      polite = circle.filter(seat => diners[seat].manners is :back_off | :random_back_off)
+      polite = circle.filter(seat => diners[seat].manners is :backs_off | :rolls_dice)
       expect not polite.is_empty()
       expect polite.all(seat => (retreats.get(diners[seat].name) else 0) >= 3)
     }
@@ -288,10 +295,10 @@ test "courtesy is never blamed for a wait that a deadlock or a meal is causing" 
 
 test "a livelock that a meal has cut into lingers until a dancer next backs off" {
   var dinner = in_lockstep([
-    guest([4], :back_off, :greedy),
-    guest([3, 1], :back_off, :greedy),
-    guest([1, 3], :back_off, :greedy),
-    guest([6], :wait, :greedy),
+    guest([4], :backs_off, :greedy),
+    guest([3, 1], :backs_off, :greedy),
+    guest([1, 3], :backs_off, :greedy),
+    guest([6], :left_first, :greedy),
     guest([4, 3, 6]),
   ])
 
@@ -309,11 +316,11 @@ test "a livelock that a meal has cut into lingers until a dancer next backs off"
 
 test "a livelock may first appear after a meal has cut in, and goes when that dancer backs off" {
   var dinner = in_lockstep([
-    guest([3, 5, 1, 4], :back_off, :greedy),
-    guest([6, 4], :wait, :light),
-    guest([5, 2, 6], :wait, :greedy),
-    guest([3, 6, 4, 2], :back_off, :light),
-    guest([6, 1, 2], :back_off, :light),
+    guest([3, 5, 1, 4], :backs_off, :greedy),
+    guest([6, 4], :left_first, :light),
+    guest([5, 2, 6], :left_first, :greedy),
+    guest([3, 6, 4, 2], :backs_off, :light),
+    guest([6, 1, 2], :backs_off, :light),
   ])
 
   // The first dancer will want fork 5, which is held behind a meal, when the other backs off again.
@@ -336,7 +343,7 @@ test "a dance that ends by itself can be announced for many ticks, again and aga
     [3, 4, 5, 6],
     [2, 4, 3],
   ]
-  var dinner = in_lockstep(needs.map(forks => guest(forks, :back_off))), announced = 0
+  var dinner = in_lockstep(needs.map(forks => guest(forks, :backs_off))), announced = 0
   for _ in 0..1000 {
     dinner.tick()
     if Verdict(dinner.diners).has(:livelock) { announced += 1 }
@@ -375,7 +382,7 @@ test "someone whose only rival goes isn't starving" {
 }
 
 test "the last in a fair line doesn't starve because those who have eaten go" {
-  var dinner = in_lockstep(List.filled(5, guest([1], :waiter)))
+  var dinner = in_lockstep(List.filled(5, guest([1], :asks_waiter)))
   run(edit dinner, 19)
   expect meals(dinner) == [1, 1, 1, 0, 0]
   for _ in 0..3 { dinner.dismiss(0) }
@@ -399,8 +406,8 @@ test "starvation is announced just when an onlooker would" (evening: AnyEvening)
 
 test "someone goes on starving through a change that takes away none of their rivals" {
   var dinner = in_lockstep([
-    guest([1], :wait, :greedy),
-    guest([2, 3], :wait, :greedy),
+    guest([1], :left_first, :greedy),
+    guest([2, 3], :left_first, :greedy),
     guest([1, 2], :all_or_none),
     guest([4]),
   ])
@@ -412,7 +419,7 @@ test "someone goes on starving through a change that takes away none of their ri
     1 => seating.add_diner(edit dinner, after: 2)
     2 => dinner.set_needs(1, [fork(2)])
     3 => dinner.set_needs(2, [fork(1), fork(3)])
-    else => dinner.teach(2, :waiter)
+    else => dinner.teach(2, :asks_waiter)
   }
 
   expect Verdict(dinner.diners) == Verdict { ..all_is_well, starving: [2] }

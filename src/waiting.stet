@@ -25,9 +25,9 @@ pub fn blockers(diners: [Diner], seat: Size) -> List<Size> {
 
 fn holds_up(other: Diner, diner: Diner) -> Bool {
   match diner.manners {
-    :wait | :reversed | :ordered | :back_off | :random_back_off =>
+    :left_first | :right_first | :by_number | :backs_off | :rolls_dice =>
       diner.next_utensil() is some(utensil) and other.held.has(utensil)
-    :all_or_none | :waiter => diner.needs.any(utensil => other.held.has(utensil))
+    :all_or_none | :asks_waiter => diner.needs.any(utensil => other.held.has(utensil))
   }
 }
 
@@ -35,8 +35,8 @@ fn holds_up(other: Diner, diner: Diner) -> Bool {
 spec fn is_in_the_way(diners: [Diner], other: Size, seat: Size) -> Bool {
   blocker = diners.get(other) else return false
   diner = diners.get(seat) else return false
-  asked_first = blocker.manners is :waiter
-    and diner.manners is :waiter
+  asked_first = blocker.manners is :asks_waiter
+    and diner.manners is :asks_waiter
     and blocker.is_hungry()
     and blocker.wait >= diner.wait
   other != seat and diner.is_hungry() and any utensil in diner.needs {
@@ -48,12 +48,12 @@ spec fn is_in_the_way(diners: [Diner], other: Size, seat: Size) -> Bool {
 pub spec fn waits_for(diners: [Diner], seat: Size, other: Size) -> Bool {
   blocker = diners.get(other) else return false
   diner = diners.get(seat) else return false
-  is_ahead = blocker.manners is :waiter
-    and diner.manners is :waiter
+  is_ahead = blocker.manners is :asks_waiter
+    and diner.manners is :asks_waiter
     and blocker.is_hungry()
     and (blocker.wait > diner.wait or (blocker.wait == diner.wait and other < seat))
   other != seat and diner.activity is (:reaching | :yielding) and any utensil in diner.needs {
-    (diner.manners is (:all_or_none | :waiter) or diner.next_utensil() == some(utensil))
+    (diner.manners is (:all_or_none | :asks_waiter) or diner.next_utensil() == some(utensil))
       and (blocker.held.has(utensil) or (is_ahead and blocker.needs.has(utensil)))
   }
 }
@@ -65,7 +65,7 @@ pub spec fn has_arrow(diners: [Diner], seat: Size) -> Bool {
 // The diner is waiting for something that the other holds, and is unwilling to let go.
 pub spec fn is_stuck_on(diner: Diner, other: Diner) -> Bool {
   diner.activity is :reaching
-    and diner.manners is (:wait | :reversed | :ordered)
+    and diner.manners is (:left_first | :right_first | :by_number)
     and diner.next_utensil() is some(utensil)
     and other.held.has(utensil)
 }

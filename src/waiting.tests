@@ -4,7 +4,7 @@ import ./manners { Manners }
 import ./utensil { Utensil }
 
 test "five diners who each keep their left fork form one circle" {
-  var dinner = in_lockstep(ring(5, :wait))
+  var dinner = in_lockstep(ring(5, :left_first))
   run(edit dinner, 2)
   expect deadlocks(dinner.diners).is_empty()
   run(edit dinner, 1)
@@ -21,8 +21,8 @@ test "two circles are both found, and someone who's stuck behind one isn't in it
 }
 
 test "a circle of arrows isn't a deadlock if one diner is willing to let go" {
-  var guests = ring(5, :wait)
-  guests[2].manners = each(Manners.back_off, Manners.random_back_off)
+  var guests = ring(5, :left_first)
+  guests[2].manners = each(Manners.backs_off, Manners.rolls_dice)
   var dinner = in_lockstep(guests)
   run(edit dinner, 3)
   for seat in 0..5 { expect blockers(dinner.diners, seat) == [(seat + 1) % 5] }
@@ -30,13 +30,14 @@ test "a circle of arrows isn't a deadlock if one diner is willing to let go" {
 }
 
 test "someone who takes all or none waits for every holder, and a customer for the line too" {
-  var dinner = in_lockstep([guest([1]), guest([2]), guest([1, 2, 3], :waiter), guest([3], :waiter)])
+  var dinner =
+    in_lockstep([guest([1]), guest([2]), guest([1, 2, 3], :asks_waiter), guest([3], :asks_waiter)])
   run(edit dinner, 3)
   expect blockers(dinner.diners, 2) == [0, 1] and blockers(dinner.diners, 3) == [2]
 }
 
 test "taking utensils in numbered order never deadlocks" (drawn: AnyTable) {
-  var dinner = drawn.dinner(everyone: :ordered)
+  var dinner = drawn.dinner(everyone: :by_number)
   for _ in 0..40 {
     dinner.tick()
     expect deadlocks(dinner.diners).is_empty()
@@ -46,9 +47,9 @@ test "taking utensils in numbered order never deadlocks" (drawn: AnyTable) {
 // The model's idea of "waiting for the next and unwilling to let go".
 fn will_wait_for(diner: Diner, other: Diner) -> Bool {
   in_order = match diner.manners {
-    :wait => diner.needs
-    :reversed => diner.needs.reversed()
-    :ordered => diner.needs.sorted_by(utensil => utensil.number)
+    :left_first => diner.needs
+    :right_first => diner.needs.reversed()
+    :by_number => diner.needs.sorted_by(utensil => utensil.number)
     else => return false
   }
 
@@ -108,15 +109,16 @@ fn expected_arrows(diners: [Diner], seat: Size) -> List<Size> {
   lacking = diner.needs.filter(utensil => not diner.held.has(utensil))
   if lacking.is_empty() { return [] }
   wanted: List<Utensil> = match diner.manners {
-    :wait | :back_off | :random_back_off => [lacking[0]]
-    :reversed => [lacking.reversed()[0]]
-    :ordered => [lacking.sorted_by(utensil => utensil.number)[0]]
-    :all_or_none | :waiter => diner.needs
+    :left_first | :backs_off | :rolls_dice => [lacking[0]]
+    :right_first => [lacking.reversed()[0]]
+    :by_number => [lacking.sorted_by(utensil => utensil.number)[0]]
+    :all_or_none | :asks_waiter => diner.needs
   }
 
   seats: List<Size> = List.filled_by(diners.size, other => other)
-  customers =
-    seats.filter(other => diners[other].manners is :waiter and diners[other].activity is :reaching)
+  customers = seats.filter(
+    other => diners[other].manners is :asks_waiter and diners[other].activity is :reaching
+  )
   line = customers.sorted_by(other => -diners[other].wait)
   ahead = line[..line.find(seat) else 0]
   seats.filter(other => wanted.any(utensil => {
