@@ -56,7 +56,7 @@ fn livelocks(diners: [Diner]) -> List<List<Size>> {
   found = circles.find(points_to)
 
   prove every circle in found {
-    if is_sound(diners) and any seat in circle { not diners[seat].manners.is_stubborn } {
+    if is_sound(diners) and any seat in circle { not diners[seat].manners.is_stubborn() } {
       is_livelock(diners, circle)
     }
   }
@@ -66,7 +66,7 @@ fn livelocks(diners: [Diner]) -> List<List<Size>> {
     every frozen: List<Size> {
       every seat in circle {
         if is_sound(diners) and is_deadlock(diners, frozen) and frozen.has(seat) {
-          every other in circle { frozen.has(other) and diners[other].manners.is_stubborn }
+          every other in circle { frozen.has(other) and diners[other].manners.is_stubborn() }
         }
       }
     }
@@ -75,7 +75,7 @@ fn livelocks(diners: [Diner]) -> List<List<Size>> {
     circles.stays_inside(points_to, circle, frozen, seat)
   }
 
-  found.filter(circle => circle.any(seat => not diners[seat].manners.is_stubborn))
+  found.filter(circle => circle.any(seat => not diners[seat].manners.is_stubborn()))
 }
 
 // A stubborn diner can be a link in a livelock too, as when two polite ones keep passing the
@@ -91,13 +91,13 @@ fn thwarted_by(diners: [Diner], holders: Holders, seat: Size) -> Size? {
   claim if result is some(other) and diners[seat].seen.courtesies < 3 {
     other < diners.size
       and is_stuck_on(diners[seat], diners[other])
-      and diners[other].manners.is_stubborn
+      and diners[other].manners.is_stubborn()
   }
 
   claim every other in 0..diners.size {
     if is_sound(diners)
         and is_stuck_on(diners[seat], diners[other])
-        and diners[other].manners.is_stubborn {
+        and diners[other].manners.is_stubborn() {
       result == some(other)
     }
   }
@@ -105,7 +105,7 @@ fn thwarted_by(diners: [Diner], holders: Holders, seat: Size) -> Size? {
   diner = diners[seat]
   has_gone_on = diner.seen.courtesies >= patience
   if stuck_on(diners, holders, diner) is some(other) {
-    if has_gone_on or diners[other].manners.is_stubborn { return other }
+    if has_gone_on or diners[other].manners.is_stubborn() { return other }
   }
 
   if has_gone_on { diner.seen.gave_way_to } else { none }

@@ -1,15 +1,29 @@
-// The menu of rules that a diner can follow. dinner.stet acts on them.
+// The menu of rules that a diner can follow. `Dinner.reach` acts on them, `Diner.next_utensil` has
+// the order that each takes things in, and `Timing.pause` has the length of a polite diner's pause.
 
-// A stubborn diner never puts anything down until they have eaten.
-pub table Manners | title: Str    | is_stubborn: Bool {
-  left_first      | "left first"  | true
-  right_first     | "right first" | true
-  by_number       | "by number"   | true
-  backs_off       | "backs off"   | false
-  rolls_dice      | "rolls dice"  | false
-  all_or_none     | "all or none" | false
-  asks_waiter     | "asks waiter" | false
+pub type Group =
+  // They take one thing at a time, and never put anything down until they have eaten.
+  | stubborn
+  // They take one thing at a time, and put everything down if the next is taken.
+  | polite
+  // They take everything in one tick, and hold nothing while they wait.
+  | all_at_once
+
+// Spec functions and the tests' models have their own lists of who's in each group, so that they
+// catch a slip in this table.
+pub table Manners | title: Str    | group: Group {
+  left_first      | "left first"  | :stubborn
+  right_first     | "right first" | :stubborn
+  by_number       | "by number"   | :stubborn
+  backs_off       | "backs off"   | :polite
+  rolls_dice      | "rolls dice"  | :polite
+  all_or_none     | "all or none" | :all_at_once
+  asks_waiter     | "asks waiter" | :all_at_once
 }
+
+pub fn Manners.is_stubborn(self) -> Bool { @group is :stubborn }
+
+pub fn Manners.is_polite(self) -> Bool { @group is :polite }
 
 pub fn Manners.rule(self) -> Str {
   match self {

@@ -155,7 +155,7 @@ pub fn updated_sightings(diners: [Diner], glance: Glance, seat: Size) -> Sightin
   } else if diner.activity is :yielding {
     seen.courtesies += 1
     seen.gave_way_to = other
-  } else if diner.manners.is_stubborn and diners[other].activity is :yielding {
+  } else if diner.manners.is_stubborn() and diners[other].activity is :yielding {
     seen.courtesies += 1
   }
 

@@ -57,12 +57,9 @@ fn Dinner.reach(edit self, seat: Size, holders: Holders) {
 
   claim if has_arrow(old @diners, seat) { @diners[seat].held == old @diners[seat].held }
 
-  match @diners[seat].manners {
-    :left_first | :right_first | :by_number | :backs_off | :rolls_dice =>
-      @reach_for_next(seat, holders)
-    :all_or_none | :asks_waiter => if @may_take_all(seat, holders) {
-      @diners[seat].held = @diners[seat].needs
-    }
+  match @diners[seat].manners.group {
+    :stubborn | :polite => @reach_for_next(seat, holders)
+    :all_at_once => if @may_take_all(seat, holders) { @diners[seat].held = @diners[seat].needs }
   }
 
   @diners[seat].eat_if_ready(edit @timing)
@@ -70,8 +67,7 @@ fn Dinner.reach(edit self, seat: Size, holders: Holders) {
 
 fn Dinner.reach_for_next(edit self, seat: Size, holders: Holders) {
   proved require holders.covers(@diners)
-  proved require @diners.get(seat) is some(diner)
-    and diner.manners is not (:all_or_none | :asks_waiter)
+  proved require @diners.get(seat) is some(diner) and diner.manners.group is not :all_at_once
 
   claim if has_arrow(old @diners, seat) { @diners[seat].held == old @diners[seat].held }
   claim if old @diners[seat].activity is :reaching and not has_arrow(old @diners, seat) {
@@ -81,7 +77,7 @@ fn Dinner.reach_for_next(edit self, seat: Size, holders: Holders) {
   utensil = @diners[seat].next_utensil() else return
   if holders.find(@diners, utensil) is none {
     @diners[seat].held.push(utensil)
-  } else if not @diners[seat].manners.is_stubborn {
+  } else if @diners[seat].manners.is_polite() {
     @diners[seat].activity = :yielding
   }
 }

@@ -252,10 +252,12 @@ test "each polite diner in a livelock has backed off three times at this very ta
   })
 }
 
+fn never_lets_go(diner: Diner) -> Bool { diner.manners is :left_first | :right_first | :by_number }
+
 // Returns the utensils that nobody's courtesy could free. Whoever holds one is eating, or is
 // stubborn and waiting for another of them.
 fn beyond_courtesy(diners: [Diner]) -> List<Utensil> {
-  var keepers = diners.filter(diner => diner.is_eating() or diner.manners.is_stubborn)
+  var keepers = diners.filter(diner => diner.is_eating() or never_lets_go(diner))
   loop {
     kept = keepers.flat_map(diner => diner.held)
     size = keepers.size
@@ -288,7 +290,7 @@ test "courtesy is never blamed for a wait that a deadlock or a meal is causing" 
     }
 
     for circle in Verdict(dinner.diners).livelocks {
-      expect circle.all(seat => dinner.diners[seat].manners.is_stubborn or retreats[seat] >= 3)
+      expect circle.all(seat => never_lets_go(dinner.diners[seat]) or retreats[seat] >= 3)
     }
   }
 }

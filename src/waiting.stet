@@ -24,10 +24,9 @@ pub fn blockers(diners: [Diner], seat: Size) -> List<Size> {
 }
 
 fn holds_up(other: Diner, diner: Diner) -> Bool {
-  match diner.manners {
-    :left_first | :right_first | :by_number | :backs_off | :rolls_dice =>
-      diner.next_utensil() is some(utensil) and other.held.has(utensil)
-    :all_or_none | :asks_waiter => diner.needs.any(utensil => other.held.has(utensil))
+  match diner.manners.group {
+    :stubborn | :polite => diner.next_utensil() is some(utensil) and other.held.has(utensil)
+    :all_at_once => diner.needs.any(utensil => other.held.has(utensil))
   }
 }
 
@@ -114,7 +113,7 @@ pub fn stuck_on(diners: [Diner], holders: Holders, diner: Diner) -> Size? {
     if has_single_holders(diners) and is_stuck_on(diner, other) { result == some(seat) }
   }
 
-  if diner.activity is not :reaching or not diner.manners.is_stubborn { return none }
+  if diner.activity is not :reaching or not diner.manners.is_stubborn() { return none }
   holders.find(diners, try diner.next_utensil())
 }
 
