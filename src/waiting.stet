@@ -8,7 +8,7 @@ import ./holders { Holders }
 // Returns the seats of those who are in this diner's way, which is where their arrows point.
 // Someone who's pausing isn't trying to get anything, so they wait for nobody.
 pub fn blockers(diners: [Diner], seat: Size) -> List<Size> {
-  claim every other in result { is_in_the_way(diners, other, seat) }
+  claim every other in result { other < diners.size }
   claim every other in 0..diners.size { result.has(other) == waits_for(diners, seat, other) }
 
   var found = List<Size>()
@@ -27,19 +27,6 @@ fn holds_up(other: Diner, diner: Diner) -> Bool {
   match diner.manners.group {
     :stubborn | :polite => diner.next_utensil() is some(utensil) and other.held.has(utensil)
     :all_at_once => diner.needs.any(utensil => other.held.has(utensil))
-  }
-}
-
-// They hold something that the diner needs, or have asked the waiter for it at least as long ago.
-spec fn is_in_the_way(diners: [Diner], other: Size, seat: Size) -> Bool {
-  blocker = diners.get(other) else return false
-  diner = diners.get(seat) else return false
-  asked_first = blocker.manners is :asks_waiter
-    and diner.manners is :asks_waiter
-    and blocker.is_hungry()
-    and blocker.wait >= diner.wait
-  other != seat and diner.is_hungry() and any utensil in diner.needs {
-    blocker.held.has(utensil) or (asked_first and blocker.needs.has(utensil))
   }
 }
 
