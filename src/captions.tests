@@ -1,9 +1,8 @@
 import random
 import ./dinner { Dinner }
-import ./helpers { guest, in_lockstep, ring, run }
+import ./helpers { dancing_pair, frozen_pair, guest, in_lockstep, ring, run, starving_trio }
 import ./player { Player, down, escape, lesson_at }
 import ./seating
-import ./utensil { fork }
 
 test "each kind of trouble is announced by its own name, and no other" {
   circle = "Arendt → Bacon → Cicero → Diotima → Erasmus → Arendt"
@@ -20,12 +19,7 @@ test "each kind of trouble is announced by its own name, and no other" {
 }
 
 test "one kind of trouble doesn't hide another" {
-  var dinner = in_lockstep([
-    guest([1, 2]),
-    guest([2, 1]),
-    guest([3, 4], :backs_off),
-    guest([4, 3], :backs_off),
-  ])
+  var dinner = in_lockstep(frozen_pair() + dancing_pair(first: 3))
   run(edit dinner, 20)
   shown = notices(dinner.diners, Verdict(dinner.diners), 80)
   expect shown.map(notice => notice.title) == ["DEADLOCK", "LIVELOCK"]
@@ -46,12 +40,10 @@ test "the banner has a line for each kind of trouble, and names everyone who's s
 }
 
 test "the banner names every frozen circle" {
-  var guests = [guest([1, 2]), guest([3, 4]), guest([2, 1]), guest([4, 3])]
-  for seat, name in ["Foot", "Kant", "Mill", "Vico"] { guests[seat].name = name }
-  var dinner = in_lockstep(guests)
+  var dinner = in_lockstep([guest([1, 2]), guest([3, 4]), guest([2, 1]), guest([4, 3])])
   run(edit dinner, 3)
   expect notices(dinner.diners, Verdict(dinner.diners), 80) is [only]
-    and only.who == ["Foot → Mill → Foot, and Kant → Vico → Kant"]
+    and only.who == ["Arendt → Cicero → Arendt, and Bacon → Diotima → Bacon"]
 }
 
 test "the livelock banner goes at once if someone comes, goes, or gets other manners or needs" {
@@ -80,11 +72,7 @@ test "a livelock that a change didn't cure is announced again after three more r
 }
 
 test "a livelock comes back under the right names after the seats have shifted" {
-  var dinner = in_lockstep([
-    guest([3]),
-    Diner { ..guest([1, 2], :backs_off), name: "Kant" },
-    Diner { ..guest([2, 1], :backs_off), name: "Mill" },
-  ])
+  var dinner = in_lockstep([guest([3])] + dancing_pair())
 
   run(edit dinner, 20)
   if each(true, false) { dinner.welcome(0, guest([4])) } else { dinner.dismiss(0) }
@@ -92,7 +80,7 @@ test "a livelock comes back under the right names after the seats have shifted" 
   run(edit dinner, 12)
   expect notices(dinner.diners, Verdict(dinner.diners), 80) is [only]
     and only.title == "LIVELOCK"
-    and only.who == ["Kant → Mill → Kant"]
+    and only.who == ["Bacon → Cicero → Bacon"]
 }
 
 test "the selected diner is described" {
@@ -129,10 +117,7 @@ test "a circle of eight is named in full, over two lines" {
 
 // A circle of this size who take left first, and a pair with two forks of their own.
 fn circle_and_pair(size: Size) -> Dinner {
-  var guests = seating.round_table(size + 2, :left_first)
-  guests[size - 1].needs = [fork(size), fork(1)]
-  guests[size + 1].needs = [fork(size + 2), fork(size + 1)]
-  in_lockstep(guests)
+  in_lockstep(ring(size, :left_first) + frozen_pair(first: size + 1))
 }
 
 test "a long circle doesn't hide a second one" {
@@ -247,21 +232,8 @@ test "a notice takes the lines that it needs, up to three, and leaves out no nam
 
 test "the selected diner, every notice and the keys stay on the screen with all three troubles" {
   // Two circles of forty, and thirty who each starve between two greedy eaters.
-  var guests = ring(40, :left_first)
-  for seat in 0..40 {
-    guests.push(guest([41 + seat, 41 + (seat + 1) % 40], :backs_off))
-  }
-
-  for left in 100..190 by 3 {
-    guests.push(guest([left], :left_first, :greedy))
-    guests.push(guest([left + 1, left + 2], :left_first, :greedy))
-    guests.push(guest([left, left + 1], :all_or_none))
-  }
-
-  for seat, named in seating.round_table(guests.size, :left_first) {
-    guests[seat].name = named.name
-  }
-
+  var guests = ring(40, :left_first) + ring(40, :backs_off, first: 41)
+  for first in 100..190 by 3 { guests += starving_trio(first) }
   var dinner = in_lockstep(guests)
   run(edit dinner, 60)
 

@@ -1,5 +1,5 @@
 import clock { FakeClock }
-import ./helpers { AnyTable, guest, ring, run }
+import ./helpers { AnyTable, dancing_pair, frozen_pair, ring, run, starving_trio }
 import ./lessons { Lesson }
 import ./verdict { Verdict }
 
@@ -134,14 +134,7 @@ test "a replay is, tick for tick, the first dinner with the worst trouble" (
 }
 
 test "a deadlock is worse than a livelock, which is worse than starvation" {
-  starving = [
-    guest([1], :left_first, :greedy),
-    guest([2, 3], :left_first, :greedy),
-    guest([1, 2], :all_or_none),
-  ]
-  dancing = [guest([4, 5], :backs_off), guest([5, 4], :backs_off)]
-  frozen = [guest([6, 7]), guest([7, 6])]
-  guests = starving[..] + dancing + frozen
+  guests = starving_trio() + dancing_pair(first: 4) + frozen_pair(first: 6)
   (count, worst) = each((3, Trouble.starvation), (5, Trouble.livelock), (7, Trouble.deadlock))
   row = completed(Row(guests[..count], :lockstep, none))
   expect row.replay()?.onset?.trouble == worst

@@ -2,22 +2,47 @@
 import ./diner { Appetite, Diner }
 import ./dinner { Dinner }
 import ./manners { Manners }
+import ./seating
 import ./timing { Pace, Timing }
 import ./utensil { Utensil, fork }
 import ./verdict { Verdict }
 
 pub const all_is_well = Verdict { deadlocks: [], livelocks: [], starving: [] }
 
+// They get a name when they sit down, as in `in_lockstep`.
 pub fn guest(forks: [Int], manners: Manners = :left_first, appetite: Appetite = :normal) -> Diner {
-  Diner { name: "Guest", manners, appetite, needs: forks.map(number => fork(number)) }
+  Diner { name: "", manners, appetite, needs: forks.map(number => fork(number)) }
 }
 
-// A round table, with one fork between each two neighbours.
-pub fn ring(size: Size, manners: Manners) -> List<Diner> {
-  List.filled_by(size, seat => guest([seat + 1, (seat + 1) % size + 1], manners))
+// Each of the next four uses forks from `first` on, so that several can share a table.
+
+// There's one fork between each two neighbours.
+pub fn ring(size: Size, manners: Manners, first: Int = 1) -> List<Diner> {
+  List.filled_by(size, seat => guest([first + seat, first + (seat + 1) % size], manners))
 }
 
-pub fn in_lockstep(guests: [Diner]) -> Dinner { Dinner(guests, Timing(:lockstep, seed: 1)) }
+// In lockstep, they deadlock over two forks at tick 3.
+pub fn frozen_pair(first: Int = 1) -> List<Diner> { ring(2, :left_first, first) }
+
+// In lockstep, they're in a livelock over two forks from tick 12.
+pub fn dancing_pair(first: Int = 1) -> List<Diner> { ring(2, :backs_off, first) }
+
+// They use three forks. In lockstep, the last diner starves while the other two take turns to eat.
+pub fn starving_trio(first: Int = 1) -> List<Diner> {
+  [
+    guest([first], :left_first, :greedy),
+    guest([first + 1, first + 2], :left_first, :greedy),
+    guest([first, first + 1], :all_or_none),
+  ]
+}
+
+// They're named by seat, as at a lesson's table: Arendt, Bacon, Cicero and so on.
+fn sit_down(take guests: List<Diner>, timing: Timing) -> Dinner {
+  for seat, edit seated in guests { seated.name = seating.guest_name(seat) }
+  Dinner(guests, timing)
+}
+
+pub fn in_lockstep(guests: [Diner]) -> Dinner { sit_down(guests, Timing(:lockstep, seed: 1)) }
 
 pub fn run(edit dinner: Dinner, ticks: Size) {
   for _ in 0..ticks { dinner.tick() }
@@ -44,12 +69,11 @@ pub data AnyTable { guests: AnyGuests, pace: Pace, seed: u64 }
 
 // If `everyone` is given, they all have those manners.
 pub fn AnyTable.dinner(self, everyone: Manners? = none) -> Dinner {
-  var guests = @guests.map(drawn => {
+  guests = @guests.map(drawn => {
     var forks = List<Int>()
     for number in drawn.forks { forks.push_unique(number) }
     guest(forks, everyone else drawn.manners, drawn.appetite)
   })
 
-  for seat, edit seated in guests { seated.name = "Guest{seat}" }
-  Dinner(guests, Timing(@pace, @seed))
+  sit_down(guests, Timing(@pace, @seed))
 }

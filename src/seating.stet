@@ -12,7 +12,7 @@ const philosophers = """
 const names: List<Text> = philosophers.words().map(name => copy name)
 
 // After Zeno comes Arendt 2.
-fn guest_name(index: Size) -> Text {
+pub fn guest_name(index: Size) -> Text {
   name = names[index % names.size]
   if index < names.size { name } else { "{name} {index / names.size + 1}" }
 }

@@ -1,6 +1,6 @@
 // Snatching, first by its rules and then as a student sees it.
 import ./diner { Diner }
-import ./helpers { AnyTable, all_is_well, guest, in_lockstep, ring, run }
+import ./helpers { AnyTable, all_is_well, dancing_pair, frozen_pair, guest, in_lockstep, run }
 import ./lessons { Lesson }
 import ./manners { Manners }
 import ./player { Player, comparing, down, escape, lesson_at, up, usual_hint }
@@ -44,7 +44,7 @@ test "a snatch can freeze diners who all go by number" {
 }
 
 test "after a snatch elsewhere at the table, a livelock has to show itself again" {
-  var dinner = in_lockstep(ring(2, :backs_off) + [guest([3, 4]), guest([4, 3])])
+  var dinner = in_lockstep(dancing_pair() + frozen_pair(first: 3))
   run(edit dinner, 12)
   expect Verdict(dinner.diners).livelocks == [[0, 1]] and dinner.snatch(2)
 

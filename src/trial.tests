@@ -1,4 +1,4 @@
-import ./helpers { AnyTable, all_is_well, guest, in_lockstep }
+import ./helpers { AnyTable, all_is_well, dancing_pair, frozen_pair, in_lockstep }
 import ./lessons { Lesson }
 import ./manners { Manners }
 import ./player { Player }
@@ -20,12 +20,7 @@ test "a notice that's later withdrawn counts" {
 }
 
 test "a deadlock doesn't hide the trouble that comes after it" {
-  var trial = Trial(in_lockstep([
-    guest([1, 2]),
-    guest([2, 1]),
-    guest([3, 4], :backs_off),
-    guest([4, 3], :backs_off),
-  ]))
+  var trial = Trial(in_lockstep(frozen_pair() + dancing_pair(first: 3)))
   trial.run(20)
   expect trial.onset_ticks() == [3, 12, none]
 }

@@ -1,7 +1,10 @@
 import ./diner { Appetite, Diner }
 import ./dinner { Dinner }
 import ./evening { AnyEvening }
-import ./helpers { AnyTable, ForkNumber, all_is_well, guest, in_lockstep, meals, ring, run }
+import ./helpers {
+  AnyTable, ForkNumber, all_is_well, dancing_pair, frozen_pair, guest, in_lockstep, meals, ring,
+  run, starving_trio,
+}
 import ./manners { Manners }
 import ./onlooker { Onlooker, rivals_of }
 import ./player { Player }
@@ -55,7 +58,7 @@ type Dance = pair | ring | one_stubborn | three_stubborn
 // In lockstep, none of them ever holds all of their forks.
 fn Dance.dancers(self) -> List<Diner> {
   match self {
-    :pair => ring(2, :backs_off)
+    :pair => dancing_pair()
     :ring => ring(5, :backs_off)
     :one_stubborn => [guest([1, 2, 3], :backs_off), guest([1, 2, 4], :backs_off), guest([3, 2, 1])]
     :three_stubborn => [
@@ -108,18 +111,13 @@ test "backing off for a random time ends the dance" {
 }
 
 test "backing off from a frozen circle isn't a livelock" {
-  var dinner = in_lockstep([guest([1, 2]), guest([2, 1]), guest([3, 1], :backs_off)])
+  var dinner = in_lockstep(frozen_pair() + [guest([3, 1], :backs_off)])
   run(edit dinner, 100)
   expect Verdict(dinner.diners) == Verdict { ..all_is_well, deadlocks: [[0, 1]] }
 }
 
 test "two who take turns at backing off from a frozen circle aren't in a livelock" {
-  var dinner = in_lockstep([
-    guest([1, 2]),
-    guest([2, 1]),
-    guest([3, 1], :backs_off),
-    guest([3, 1], :backs_off),
-  ])
+  var dinner = in_lockstep(frozen_pair() + List.filled(2, guest([3, 1], :backs_off)))
   run(edit dinner, 2)
   for _ in 0..100 {
     dinner.tick()
@@ -132,17 +130,13 @@ test "two who take turns at backing off from a frozen circle aren't in a liveloc
 fn behind_a_line(length: Size, is_frozen: Bool = false) -> Dinner {
   head = length + 2
   var guests: List<Diner> = if is_frozen {
-    [guest([head, head + 1]), guest([head + 1, head])]
+    frozen_pair(first: head)
   } else {
     List.filled(2, guest([head], :left_first, :greedy))
   }
 
   for held in reverse 2..head { guests.push(guest([held, held + 1])) }
   guests += List.filled(2, guest([1, 2], :backs_off))
-  for seat, named in seating.round_table(guests.size, :left_first) {
-    guests[seat].name = named.name
-  }
-
   in_lockstep(guests)
 }
 
@@ -166,11 +160,7 @@ test "nor is it a livelock however long the line is, behind a meal or a deadlock
 }
 
 test "a diner starves once their two rivals have finished six meals" {
-  var dinner = in_lockstep([
-    guest([1], :left_first, :greedy),
-    guest([2, 3], :left_first, :greedy),
-    guest([1, 2], :all_or_none),
-  ])
+  var dinner = in_lockstep(starving_trio())
 
   for _ in 0..100 {
     dinner.tick()
@@ -407,12 +397,7 @@ test "starvation is announced just when an onlooker would" (evening: AnyEvening)
 }
 
 test "someone goes on starving through a change that takes away none of their rivals" {
-  var dinner = in_lockstep([
-    guest([1], :left_first, :greedy),
-    guest([2, 3], :left_first, :greedy),
-    guest([1, 2], :all_or_none),
-    guest([4]),
-  ])
+  var dinner = in_lockstep(starving_trio() + [guest([4])])
 
   // This is long enough for nine meals, which is the allowance once a third rival has come.
   run(edit dinner, 60)

@@ -1,5 +1,5 @@
 import ./evening { AnyEvening }
-import ./helpers { AnyTable, guest, in_lockstep, ring, run }
+import ./helpers { AnyTable, frozen_pair, guest, in_lockstep, ring, run }
 import ./manners { Manners }
 import ./utensil { Utensil }
 
@@ -135,7 +135,7 @@ test "the arrows are the model's, however the table changes" (evening: AnyEvenin
 }
 
 test "a circle is still announced, by its new seats, when someone outside it comes or goes" {
-  var dinner = in_lockstep([guest([3]), guest([1, 2]), guest([2, 1])])
+  var dinner = in_lockstep([guest([3])] + frozen_pair())
   run(edit dinner, 3)
   dinner.welcome(2, guest([1]))
   expect deadlocks(dinner.diners) == [[1, 3]] and blockers(dinner.diners, 1) == [3]
