@@ -55,8 +55,6 @@ test "a row's figures are those that a student would add up by hand" (
   manners: Manners?,
   ticks_so_far: u8,
 ) {
-  // The program never has an empty table.
-  if drawn.guests.is_empty() { return }
   var present = drawn.dinner()
   run(edit present, ticks_so_far)
   row = completed(Row(present.diners, drawn.pace, manners))
@@ -120,8 +118,6 @@ test "a replay is, tick for tick, the first dinner with the worst trouble" (
   drawn: AnyTable,
   manners: Manners?,
 ) {
-  // The program never has an empty table.
-  if drawn.guests.is_empty() { return }
   row = completed(Row(drawn.dinner().diners, drawn.pace, manners))
   var replay = row.replay() else panic("the row is complete")
   var expected = replay_by_hand(drawn.dinner(), manners)

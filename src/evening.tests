@@ -49,8 +49,6 @@ pub fn AnyEvening.play(self, check: fn([Diner], Step, [Diner])) {
     :drawn(drawn, everyone) => drawn.dinner(everyone)
   }
 
-  // The program never has an empty table, and there'd be no seat to pick.
-  if dinner.diners.is_empty() { return }
   for step in @steps() {
     before = copy dinner.diners
     match step {

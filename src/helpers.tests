@@ -63,17 +63,23 @@ pub type ForkNumber = Int where 1 <= it <= 6
 
 pub data AnyGuest { manners: Manners, appetite: Appetite, forks: [ForkNumber; 3] }
 
+// There may be none, so these are for joining diners that a test has chosen.
 pub type AnyGuests = List<AnyGuest> where it.size <= 8
 
-pub data AnyTable { guests: AnyGuests, pace: Pace, seed: u64 }
-
 // If `everyone` is given, they all have those manners.
-pub fn AnyTable.dinner(self, everyone: Manners? = none) -> Dinner {
-  guests = @guests.map(drawn => {
+pub fn guests_from(drawn: [AnyGuest], everyone: Manners? = none) -> List<Diner> {
+  drawn.map(one => {
     var forks = List<Int>()
-    for number in drawn.forks { forks.push_unique(number) }
-    guest(forks, everyone else drawn.manners, drawn.appetite)
+    for number in one.forks { forks.push_unique(number) }
+    guest(forks, everyone else one.manners, one.appetite)
   })
+}
 
-  sit_down(guests, Timing(@pace, @seed))
+// The program never has an empty table, since the last diner can't leave.
+pub type AnyCompany = List<AnyGuest> where 1 <= it.size <= 8
+
+pub data AnyTable { guests: AnyCompany, pace: Pace, seed: u64 }
+
+pub fn AnyTable.dinner(self, everyone: Manners? = none) -> Dinner {
+  sit_down(guests_from(@guests, everyone), Timing(@pace, @seed))
 }

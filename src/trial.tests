@@ -29,8 +29,6 @@ test "a trouble's onset is the step at which a student first sees its notice" (
   drawn: AnyTable,
   everyone: Manners?,
 ) {
-  // The program never has an empty table.
-  if drawn.guests.is_empty() { return }
   var trial = Trial(drawn.dinner(everyone)), player = Player.at_table(drawn.dinner(everyone), " ")
   var screens: List<Text> = [player.frame.text()]
   for _ in 0..50 {

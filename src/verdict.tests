@@ -2,8 +2,8 @@ import ./diner { Appetite, Diner }
 import ./dinner { Dinner }
 import ./evening { AnyEvening }
 import ./helpers {
-  AnyTable, ForkNumber, all_is_well, dancing_pair, frozen_pair, guest, in_lockstep, meals, ring,
-  run, starving_trio,
+  AnyGuests, AnyTable, ForkNumber, all_is_well, dancing_pair, frozen_pair, guest, guests_from,
+  in_lockstep, meals, ring, run, starving_trio,
 }
 import ./manners { Manners }
 import ./onlooker { Onlooker, rivals_of }
@@ -73,7 +73,7 @@ fn Dance.dancers(self) -> List<Diner> {
 
 test "a dance that never ends stays announced, whatever goes on at the rest of the table" (
   dance: Dance,
-  others: AnyTable,
+  others: AnyGuests,
   last_needs: [ForkNumber?; 5],
 ) {
   // The others have forks of their own, which a dancer may need too, after all of the rest.
@@ -82,7 +82,7 @@ test "a dance that never ends stays announced, whatever goes on at the rest of t
     if last_needs[seat] is some(number) { dancer.needs.push(fork(10 + number)) }
   }
 
-  for other in others.dinner().diners {
+  for other in guests_from(others) {
     guests.push(Diner { ..other, needs: other.needs.map(utensil => fork(10 + utensil.number)) })
   }
 
@@ -260,12 +260,12 @@ fn beyond_courtesy(diners: [Diner]) -> List<Utensil> {
 }
 
 test "courtesy is never blamed for a wait that a deadlock or a meal is causing" (
-  drawn: AnyTable,
+  others: AnyGuests,
   everyone: Manners?,
 ) {
   // The first two freeze at once, or else take turns to eat, with a fork that the others may need.
   first_two = [guest([1, 7]), guest(if each(true, false) { [7, 1] } else { [1, 7] })]
-  var dinner = in_lockstep(first_two + drawn.dinner(everyone).diners)
+  var dinner = in_lockstep(first_two + guests_from(others, everyone))
 
   // How many times running each has backed off from something that courtesy could have freed.
   var retreats = List.filled(dinner.diners.size, 0)
