@@ -1,17 +1,99 @@
 # Table Manners for Philosophers
 
-Teach a table of diners different rules for sharing forks, and watch deadlock, endless politeness
-and starvation appear while dinner runs. Arrows show who waits for whom, a banner names what has
-gone wrong, and a chart shows each diner's meals and longest wait.
+This is a terminal program for students of concurrent programming. It brings the dining philosophers
+to life: diners sit round a table, and each needs utensils that others need too, as threads need
+locks. You teach them different rules for sharing, called manners, and watch deadlock, livelock and
+starvation appear while dinner runs.
+
+## Building and running it
+
+You need Stet, and a UTF-8 terminal of 80 by 24 or more. That size has room to draw about twenty
+diners. Run these commands in the project's folder. Then press `?` for help, or `q` to quit.
 
     stet build
     tmp/main
 
-It wants a UTF-8 terminal of 80 by 24 or more. That size has room to draw about twenty diners.
+## A first experiment
+
+Dinner's time passes in ticks. Press space to pause it, `1` to start the first lesson afresh, and
+`.` three times to take three ticks. You'll see this screen.
+
+```
+ Table Manners  1. The frozen circle                 tick 3 · lockstep · paused
+ Everyone takes their left fork, and keeps it while they wait for the right.
+                                             ╭─────────────────────────────────╮
+                    Arendt                   │        Meals       Longest wait │
+                ⢀⣀⡤ frozen                   │Arendt   0           0           │
+            ⣠⠴⠒⠉⠁ left first ◄⠓⠦⣄            │Bacon    0           0           │
+         ⢀⠴⠋                     ⠙⠦⡀         │Cicero   0           0           │
+       ◣⡴⠉      ▄▄▄    Ψ1 ▄▄▄      ⠈⢦⡀       │Diotima  0           0           │
+    Bacon     ▄               ▄    Erasmus   │Erasmus  0           0           │
+   frozen   ▄Ψ2                 ▄   frozen   │                                 │
+ left first                    Ψ5 left first │        Lately                   │
+     ⢸                                 ▲     │Arendt  ···                      │
+     ⢸                                 ⡇     │Bacon   ···                      │
+     ⠈⣇     ▀                   ▀     ⣸⠁     │Cicero  ···                      │
+      ⠘⢆      ▀Ψ3         Ψ4  ▀      ⡰⠃      │Diotima ···                      │
+       ⠈⠳◢      ▀▀▀       ▀▀▀      ⣠⠞⠁       │Erasmus ···                      │
+          Cicero             Diotima         │· think ─ wait ~ back off ■ eat  │
+          frozen             frozen          │                                 │
+        left first ⠒⠒⠒⠒⠒⠒► left first        ╰─────────────────────────────────╯
+ Arendt · left first · normal eater · needs Ψ1 Ψ2 · waits for Bacon
+  DEADLOCK  Arendt → Bacon → Cicero → Diotima → Erasmus → Arendt
+ A frozen circle: each waits for the next, and none of them will let go.
+ ↑↓ diner  m manners  u utensils  g greed  a add  x remove  c compare  ? help
+ 1-8 lesson  space pause  . step  +- speed  p pace  s snatch  r restart  q quit
+```
+
+Each Ψ is a fork, and the arrows show who waits for whom. The chart on the right gives each diner's
+meals and longest wait, and the banner below names what has gone wrong. Here everyone holds their
+left fork and waits for the right one, so nobody will ever eat. That's a deadlock.
+
+Now make Arendt polite. Press `m`, down three times to choose "backs off", and Enter. Then press `.`
+three times. She puts her fork down, Erasmus eats with it, and the banner says that all is well.
+
+```
+  DINING  1 eating, 4 hungry, 0 thinking
+```
+
+What if everyone were that polite? Press `m` and `e` to teach them all, `r` to restart dinner, and
+`.` twelve times. They keep picking their forks up and putting them down together, and nobody eats
+at all. That's a livelock.
+
+```
+  LIVELOCK  Arendt → Bacon → Cicero → Diotima → Erasmus → Arendt
+```
+
+## A first comparison
+
+One dinner can mislead, so the program can try all the manners for you, over ten dinners each. Press
+`1` to go back to the first table, and then `c`.
+
+```
+               Meals  Fewest  Longest wait  Deadlock  Livelock  Starvation
+  as it is         0       0           997     10/10      0/10        0/10
+  left first       0       0           997     10/10      0/10        0/10
+  right first      0       0           997     10/10      0/10        0/10
+  by number      380      75            22      0/10      0/10        0/10
+  backs off        0       0           997      0/10     10/10        0/10
+  rolls dice     266      41           161      0/10      0/10       10/10
+  all or none    398      79            10      0/10      0/10        0/10
+  asks waiter    199      39            20      0/10      0/10        0/10
+```
+
+The last three columns count the dinners that had each trouble. All ten deadlocked with "left
+first", and none had any trouble with "by number". Press down four times to choose "backs off", and
+Enter to replay it. Dinner is paused at tick 2, and the hint under the title says what's coming.
+
+```
+ The first LIVELOCK is at tick 12. Press . to step, or space to run.
+```
+
+## The keys
 
 | Key | What it does |
 |-|-|
-| `1` to `8` | Open a lesson. The first three show deadlock, livelock and starvation. |
+| `1` to `8` | Open a lesson. |
 | arrows | Select a diner. |
 | `m` | Teach them, or everyone, one of seven kinds of manners. |
 | `u` | Lay out forks, spoons and knives, and choose who needs each. |
@@ -24,30 +106,75 @@ It wants a UTF-8 terminal of 80 by 24 or more. That size has room to draw about 
 | `c` | Compare all the manners at this table, and replay what went wrong. |
 | `?`, `q` | Get help, or quit. |
 
-To begin, watch the first table freeze. Then press `m`, choose "backs off" and press Enter: one
-polite diner thaws the circle. Now press `m`, `e` and `r` to make everyone that polite and start
-again, and nobody eats at all.
+In lockstep, thinking and eating take exactly their usual time, and the earlier seat wins a tie. At
+a natural pace, both are left to chance, for which each dinner has its own dice. A greedy diner
+thinks less and eats for longer.
 
-Another cure for deadlock is to take a resource away from its holder. Press `1`, let the table
-freeze, and press `s`: the selected diner snatches the utensil that they're waiting for, and its
-holder keeps everything else. Only "left first", "right first" and "by number" diners snatch, and
-never from someone who's eating, since a meal requires everything from its first bite to its last.
-A snatch can leave someone holding utensils out of their usual order, so it may deadlock even diners
-who all go by number.
+## The seven manners
+
+The manners fall into three groups. A stubborn diner never lets go of anything until they have
+eaten. A polite one says "after you" and puts everything down if the next utensil is taken. The rest
+take everything at once, and hold nothing while they wait.
+
+| Manners | Group | What the diner does |
+|-|-|-|
+| left first | stubborn | They take their utensils from left to right. |
+| right first | stubborn | They take them from right to left. |
+| by number | stubborn | They take the one with the lowest number first. |
+| backs off | polite | They go from left to right, and pause before they try again. |
+| rolls dice | polite | They back off in the same way, but pause for a random time. |
+| all or none | all at once | They touch nothing until everything that they need is free. |
+| asks waiter | all at once | A waiter hands them everything, and serves the longest wait first. |
+
+## The eight lessons
+
+| Lesson | What it shows |
+|-|-|
+| 1. The frozen circle | Everyone takes their left fork first, and they deadlock. |
+| 2. After you | Everyone backs off at the same moment, and they livelock. |
+| 3. Greedy neighbours | Erasmus takes all or none, and starves between two who take turns to eat. |
+| 4. The odd one out | Erasmus starts with the right fork, so the circle can never close. |
+| 5. Courtesy with dice | Random pauses end lesson 2's livelock, but an unlucky diner can starve. |
+| 6. Ask the waiter | A waiter feeds everyone, despite the appetites of lesson 3. |
+| 7. One serving spoon | Numbered order avoids deadlock, but one spoon means one meal at a time. |
+| 8. It worked yesterday | Lesson 1's manners seem fine at a natural pace, and then deadlock. |
+
+## The three troubles
+
+A diner's rivals are the others who need any of the same utensils. The banner has a notice for each
+of three ways to go hungry.
+
+- A **deadlock** is a circle of diners, each waiting for the next and unwilling to let go.
+- A **livelock** is a circle of diners who keep getting in each other's way and backing off, so that
+  they're busy but never eat. It looks like a dance, so those in it are called dancers.
+- **Starvation** is one diner staying hungry while their rivals eat again and again.
 
 Livelock and starvation both mean "for ever", which a running dinner can't show. So they go by rules
-of thumb, three retreats running and three meals for each rival, and are withdrawn if they end.
+of thumb, and their notices are withdrawn if they end. A livelock is announced after three retreats
+running, and starvation once a single wait has lasted through three meals for each rival.
+
 Polite diners who crowd round the same utensils can be named in a livelock even where their dance
 ends by itself. Such a notice can last for many ticks and keep coming back. The chart's meals show
 whether the dance ends: if the dancers' meals keep growing, it does. If a meal or a deadlock gets in
 the way of a dance, the livelock's notice can linger, or even first appear, before that dancer next
 backs off. It goes when they do.
 
+## Snatching
+
+Another cure for deadlock is to take a resource away from its holder. Press `1`, `.` three times to
+freeze the table, and `s`. The selected diner snatches the utensil that they're waiting for, and
+goes on at their turn in the next tick. Its holder keeps everything else.
+
+Only stubborn diners snatch, and never from someone who's eating, since a meal requires everything
+from its first bite to its last. A snatch can leave someone holding utensils out of their usual
+order. They then reach for the first that they lack, so it may deadlock even diners who all go by
+number.
+
 ## Comparing manners
 
-One dinner can mislead, so `c` tries the present table, with its needs, appetites and pace, over ten
-dinners of 1,000 ticks. It does that with the manners as they are, and then with each of the seven
-taught to everyone. The ten have different dice, which are the same for every row and every time.
+The comparison tries the present table, with its needs, appetites and pace, over ten dinners of
+1,000 ticks. It does that with the manners as they are, and then with each of the seven taught to
+everyone. The ten have different dice, which are the same for every row and every time.
 
 | Column | What it gives |
 |-|-|
@@ -82,9 +209,10 @@ hint gives the tick. A row with no trouble gives its first dinner, from the star
 
 ## What's proved
 
-These hold at any table, with any manners, and through any change made during dinner. A diner's
-rivals are the others who need any of the same utensils. A stubborn diner's manners are "left
-first", "right first" or "by number", and a polite one's are "backs off" or "rolls dice".
+`stet prove` checks these. They hold at any table, with any manners, and through any change made
+during dinner. The proofs assume that each tick, and each search for trouble, finishes without a
+panic. Positions in lists and overflow of numbers are checked at run time wherever they aren't
+proved safe. That a replay has as many diners as the table is checked on every call.
 
 **Utensils, meals and waits**
 - A utensil has at most one holder, and nobody holds one that they don't need.
@@ -105,7 +233,8 @@ first", "right first" or "by number", and a polite one's are "backs off" or "rol
 - Each deadlock that's found is a circle of two or more stubborn diners, each reaching for something
   that they need and the next one holds. Every such circle is found.
 - Until the table is changed or restarted, or someone snatches, that circle stays, and nobody in it
-  eats.
+  eats. Only a deadlock is proved to last. A livelock or starvation may end by itself just after
+  it's announced.
 
 **Livelock**
 - Each livelock that's found is a circle of two or more hungry diners, each a rival of the next.
@@ -118,13 +247,17 @@ first", "right first" or "by number", and a polite one's are "backs off" or "rol
   count.
 - A livelock is withdrawn as soon as someone comes, goes, snatches, or gets other manners or needs.
 - A circle of polite diners is always found once each has a count of three, and is remembered as
-  giving way to the next. That this is remembered from one retreat to the next is only tested.
+  giving way to the next.
 
 **Starvation**
 - A diner is called starving just when they're hungry, have rivals, aren't named in a deadlock or a
   livelock, and have had three meals for each rival counted against them.
 - A meal is counted against them just when a rival reaches its last bite during their present wait.
   The count starts again when they lose a rival, and no change to the table adds to it.
+
+**The banner**
+- The banner is given a notice, with that trouble's title, just when its trouble is found. The names
+  take three lines at most.
 
 **Snatching**
 - An attempt to snatch succeeds just when the diner is stubborn, and waits for someone who isn't
@@ -146,51 +279,53 @@ first", "right first" or "by number", and a polite one's are "backs off" or "rol
   then worked out as "Comparing manners" says. A dinner counts toward a trouble just if the banner
   would have been given that notice at one of its ticks.
 - The warning is called for just when a complete row has Fewest 0, and none of its dinners had any
-  trouble. That the dialog then shows it is only tested.
-- A replay is the first of the ten with the row's worst trouble, exactly as it stood ten ticks before
-  that notice first appeared, or at tick 0 if there weren't ten. That includes its dice. With no
-  trouble, it's the first dinner at tick 0.
+  trouble.
+- A replay is the first of the ten with the row's worst trouble, exactly as it stood ten ticks
+  before that notice first appeared, or at tick 0 if there weren't ten. That includes its dice. With
+  no trouble, it's the first dinner at tick 0.
 - For as long as a replay keeps its hint, its trouble first appears at just the hint's tick.
 - Opening the comparison leaves dinner and its dice as they were.
 
-**Where the proofs stop**
-- Only a deadlock is proved to last. A livelock or starvation may end by itself just after it's
-  announced.
-- That diners follow their manners is only tested. That includes which of the utensils that they
-  lack they reach for next, and that a polite diner really puts everything down after "after you".
-- Each change above is proved by itself. That a key makes the right change and no other, to the
-  selected diner or the highlighted row, is only tested.
-- The banner is proved to be given a notice just when its trouble is found, with the names on three
-  lines at most. The rest of the screen is only tested, including the arrows, the chart, the names,
-  the hints, and which column each figure is shown in.
-- The proofs assume that each tick, and each search for trouble, finishes without a panic.
-
 ## What's only tested
 
-The arrows, the verdicts and the chart are compared with simple models after every tick and every
-change of generated dinners, in which diners come, go, snatch, and get other manners and needs.
+`stet test --scripts` runs the tests. The arrows, the troubles that are found and the chart are
+compared with simple models after every tick and every change of generated dinners, in which diners
+come, go, snatch, and get other manners and needs. Nothing in this list is proved.
 
-- That each circle is named just once, starting from its earliest seat.
-- That a livelock with a stubborn diner in it is found, and that a livelock stays announced whatever
-  goes on out of its way. Both are tried on a few chosen livelocks, beside generated tables.
-- That the count toward starvation survives a change that takes no rival away.
-- That everyone gets their turn, each kind of manners does what the menu says, and each lesson shows
-  what it promises.
-- That a lesson's title and hint go as soon as its table or its pace is changed.
-- That the comparison's eight rows are given the present table, which dice they get, and that they're
-  all completed. That a replay has as many diners as the table is checked on every call.
-- That the comparison of 300 diners takes 30 seconds at most, and that keys are answered within a
-  second meanwhile. The scripts in slow/ time this, and are run by hand.
-- That dinner stands still while the comparison is open, and is unchanged when it's closed.
-- That a replay's hint reads as foretold, and goes with just the keys that should end it.
-- That `s` snatches while dinner is running or paused, but not in a dialog, and that the screen
-  follows at once.
-- That a livelock's notice, lingering or new, goes when a dancer backs off from a meal that has cut
-  in. This is tried on one table of each kind.
-- Which forks are laid and cleared when someone comes or goes.
-- That everyone in trouble is named whole in its notice or counted in "… and N more", and nobody
-  else is. This is read back from generated banners of 80 to 160 columns.
-- The keys, and the rest of the drawing, including the diners' labels, both ends of each arrow, and
-  the chart.
+**Dinner**
+- Everyone gets their turn, and follows their manners as the menu describes them. That includes
+  which of the utensils that they lack they reach for next, and that a polite diner really puts
+  everything down after "after you".
+- The right forks are laid and cleared when someone comes or goes.
+- Each lesson shows what it promises.
 
-Positions in lists and overflow of numbers are checked at run time wherever they aren't proved safe.
+**The troubles**
+- Each circle is named just once, starting from its earliest seat.
+- Whom a polite diner gave way to is remembered from one retreat to the next.
+- A livelock with a stubborn diner in it is found, and a livelock stays announced whatever goes on
+  out of its way. Both are tried on a few chosen livelocks, beside generated tables.
+- A livelock's notice, lingering or new, goes when a dancer backs off from a meal that has cut in.
+  This is tried on one table of each kind.
+- The count toward starvation survives a change that takes no rival away.
+
+**The keys**
+- A key makes the right change and no other, to the selected diner or the highlighted row. The
+  proofs cover each change only by itself.
+- `s` snatches while dinner is running or paused, but not in a dialog, and the screen follows at
+  once.
+- A lesson's title and hint go as soon as its table or its pace is changed.
+- A replay's hint names the right trouble and tick, and goes with just the keys that should end it.
+
+**The comparison**
+- Its eight rows are given the present table and the right dice, and they're all completed.
+- The dialog shows each figure in its own column, and shows the warning when it's called for.
+- Dinner stands still while the comparison is open, and is unchanged when it's closed.
+- The comparison of 300 diners takes 30 seconds at most, at either pace, and keys are answered
+  within a second meanwhile. The scripts in slow/ time this, and are run by hand.
+
+**The screen**
+- Everyone in trouble is named whole in its notice or counted in "… and N more", and nobody else is.
+  This is read back from generated banners of 80 to 160 columns.
+- The rest of the screen is drawn rightly, including the diners' names and labels, both ends of each
+  arrow, the chart and the hints.
+- The keys of the first experiment and the first comparison give just what's shown above.

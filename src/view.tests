@@ -117,7 +117,7 @@ test "any keys, in a window of any size, leave a sensible dinner" (
   }
 }
 
-test "the README's first experiment" {
+test "the README's first experiment also works while dinner runs" {
   var player = Player("")
   player.watch_for(1s)
   expect player.sees("DEADLOCK")
